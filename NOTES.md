@@ -1,0 +1,17 @@
+# Notes
+
+## Open questions about the spec
+- **What is the team's text format?** The spec has no sample. A line is taken to be `PREFIX | PATH | COMMUNITIES`, and the register's is `NAME | ADDRESS | BLOCKS`.
+- **What marks a blackhole?** Taken to be 65535:666 (RFC 7999), and any community that the engineer names as the provider's own.
+- **Does the origin's first appearance count as a prepend?** Taken as no: `64500 64496` has 0 prepends, and `64500 64496 64496` has 1. The same changes are found either way, but the numbers in the mail would be one higher.
+- **What about a prefix that isn't in every dump?** The spec lists neither announcements nor withdrawals, so they aren't reported, and nor are the communities and prepends that come or go with them. But a new prefix that both later dumps blackhole is reported, since a blackhole is usually a new /32 or /128.
+- **Can a dump have several routes for a prefix?** Taken as no. If two lines for a customer's prefix differ in their communities or prepends, the dump is refused, since nothing says which to compare.
+- **Which dump is the next baseline?** That's left to the engineer. If it's the second later dump, a change that first appeared in that dump is never reported.
+
+## Rules that must always hold
+1. My mail never shows a prefix that's outside my registered blocks, and goes only to my address.
+2. I'm told of a change only if both later dumps differ from the baseline in that same way.
+3. I'm told of every such change to my prefixes: a community added or removed, a new prepend count, a new blackhole.
+4. If none of my prefixes changed, I get no mail. Otherwise I get one in a run.
+5. Nobody is mailed from input that couldn't be read in full, or in a dry run.
+6. The engineer is never told that a mail was sent when it wasn't, or that it wasn't when it may have been.
