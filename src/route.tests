@@ -1,0 +1,37 @@
+fn prepends_of(path: Str) -> Size { parse_line("192.0.2.0/24 | {path} |").1.prepends }
+
+test "a line has a prefix, a path and communities" {
+  (prefix, route) = parse_line(" 2001:DB8::/32|64500\t64496 64496 | 64500:1:2 1:2 1:2 ")
+  expect "{prefix}" == "2001:db8::/32"
+  expect route
+    == Route { prepends: 1, communities: Set.of([Community.standard(1, 2), :large(64500, 1, 2)]) }
+}
+
+test "only the origin's repeats at the end of the path are prepends" {
+  expect prepends_of("1 2") == 0
+  expect prepends_of("1 2 2 2") == 2
+  expect prepends_of("4294967295 4294967295") == 1
+  expect prepends_of("1 1 1 2") == 0
+  expect prepends_of("2 2 1 2 2") == 1
+  expect prepends_of(`{2,3} 2 2`) == 1
+}
+
+test "a path with no origin has no prepends" {
+  expect prepends_of(each("", `1 1 {1,2}`, `{1} {1}`)) == 0
+}
+
+test "a malformed line is refused" {
+  line = each(
+    "192.0.2.0/24 | 1",
+    "192.0.2.0/24 | 1 | 1:2 | 3:4",
+    "192.0.2.0 | 1 |",
+    "192.0.2.1/24 | 1 |",
+    "192.0.2.0/33 | 1 |",
+    "192.0.2.0/24 | 4294967296 |",
+    "192.0.2.0/24 | 1:2 |",
+    `192.0.2.0/24 | {1,2 |`,
+    `192.0.2.0/24 | {} |`,
+    "192.0.2.0/24 | 1 | 65536:1",
+  )
+  expect parse_line(line) fails BadLine { .. }
+}
