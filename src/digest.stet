@@ -1,0 +1,116 @@
+// Compares the three dumps, and sorts the changes into a digest for each customer.
+import addr { Net }
+import ./change { Change, persistent_changes, shows }
+import ./community { Community }
+import ./register { Register }
+import ./route { BadLine, Route, parse_line }
+
+pub data Dump { routes: Map<Net, Route> = Map() }
+
+// Every line is checked, but only customers' routes are kept, since a dump may be a full table.
+pub fn Dump.add_line(edit self, line: Str, register: Register) {
+  (prefix, route) = parse_line(line)
+  if register.owners(prefix).is_empty() { return }
+  if @routes.get(prefix) is some(earlier) and earlier != route {
+    fail BadLine { reason: "an earlier line gives {prefix} other communities or prepends" }
+  }
+
+  @routes[prefix] = route
+}
+
+pub data Comparison { baseline: Dump, first: Dump, second: Dump, own_blackholes: List<Community> }
+
+// One customer's changes, by prefix.
+pub data Digest { changes: Map<Net, Set<Change>> = Map() }
+
+// Whether both later dumps differ from the baseline in this way.
+spec fn Comparison.persists(self, prefix: Net, change: Change) -> Bool {
+  baseline = @baseline.routes.get(prefix)
+  shows(baseline, @first.routes.get(prefix), change, @own_blackholes)
+    and shows(baseline, @second.routes.get(prefix), change, @own_blackholes)
+}
+
+fn Comparison.changes_to(self, prefix: Net) -> Set<Change> {
+  claim every change: Change { result.has(change) == @persists(prefix, change) }
+
+  persistent_changes(
+    @baseline.routes.get(prefix),
+    @first.routes.get(prefix),
+    @second.routes.get(prefix),
+    @own_blackholes,
+  )
+}
+
+spec fn lists(digests: Map<Text, Digest>, customer: Text, prefix: Net, change: Change) -> Bool {
+  digests.get(customer) is some(digest)
+    and digest.changes.get(prefix) is some(changes)
+    and changes.has(change)
+}
+
+spec fn has_no_blanks(digests: Map<Text, Digest>) -> Bool {
+  every _, digest in digests {
+    not digest.changes.is_empty() and every _, changes in digest.changes { not changes.is_empty() }
+  }
+}
+
+// Returns the digests by customer.
+pub fn Comparison.digests(self, register: Register) -> Map<Text, Digest> {
+  // A customer's digest lists exactly the persistent changes inside their blocks.
+  claim every customer: Text, prefix: Net, change: Change {
+    lists(result, customer, prefix, change)
+      == (register.covers(customer, prefix) and @persists(prefix, change))
+  }
+
+  // A customer with no changes has no digest, and a prefix with none isn't in one.
+  claim has_no_blanks(result)
+
+  var digests = Map<Text, Digest>()
+
+  // A prefix that the first dump lacks can't have a change that persists.
+  for prefix, _ in @first.routes {
+    invariant every customer: Text, listed: Net, change: Change {
+      lists(digests, customer, listed, change)
+        == (not _rest.has(listed)
+          and register.covers(customer, listed)
+          and @persists(listed, change))
+    }
+
+    changes = @changes_to(prefix)
+    if not changes.is_empty() {
+      add_to_each(edit digests, register.owners(prefix), prefix, changes)
+    }
+  }
+
+  digests
+}
+
+fn add_to_each(
+  edit digests: Map<Text, Digest>,
+  owners: Set<Text>,
+  prefix: Net,
+  changes: Set<Change>,
+) {
+  proved require has_no_blanks(digests) and not changes.is_empty()
+  claim has_no_blanks(digests)
+  claim every customer: Text, listed: Net, change: Change {
+    lists(digests, customer, listed, change)
+      == if listed == prefix and owners.has(customer) {
+        changes.has(change)
+      } else {
+        lists(old digests, customer, listed, change)
+      }
+  }
+
+  for owner in owners {
+    invariant every customer: Text, listed: Net, change: Change {
+      lists(digests, customer, listed, change)
+        == if listed == prefix and owners.has(customer) and not _rest.has(customer) {
+          changes.has(change)
+        } else {
+          lists(old digests, customer, listed, change)
+        }
+    }
+
+    digests.get_or_insert(owner, Digest {}).changes[prefix] = changes
+  }
+}
