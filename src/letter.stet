@@ -1,11 +1,27 @@
-// The words of a customer's mail.
+// Each customer's mail, in words.
+import smtp
 import ./change { Change }
 import ./community { Community }
 import ./digest { Digest }
+import ./register { Register }
 
-pub data Letter { subject: Text, body: Text }
+pub data Letter { customer: Text, address: smtp.Address, subject: Text, body: Text }
 
-pub fn compose(customer: Str, digest: Digest) -> Letter {
+// Returns the letters in the register's order.
+pub fn compose_all(register: Register, digests: Map<Text, Digest>) -> List<Letter> {
+  // A letter goes only to a customer who has a digest, at their own address.
+  claim every letter in result {
+    digests.has(letter.customer) and register.addresses.get(letter.customer) == letter.address
+  }
+
+  register.addresses.filter_map(
+    (customer, address) => compose(customer, address, try digests.get(customer))
+  )
+}
+
+fn compose(customer: Str, address: smtp.Address, digest: Digest) -> Letter {
+  claim result.customer == customer and result.address == address
+
   var subject =
     "Route changes for {customer}: {digest.changes.size.with_noun("prefix", "prefixes")}"
   blackholed = digest.changes.count((_, changes) => changes.has(:blackholed))
@@ -23,7 +39,7 @@ pub fn compose(customer: Str, digest: Digest) -> Letter {
   prefixes.sort_with((a, b) => a.is_before(b))
   for prefix in prefixes { body.add("\n{prefix}\n{describe(digest.changes[prefix])}") }
 
-  Letter { subject, body }
+  Letter { customer, address, subject, body }
 }
 
 fn describe(changes: Set<Change>) -> Text {

@@ -1,5 +1,9 @@
 import ./route { parse_prefix }
 
+fn letter_to_acme(digest: Digest) -> Letter {
+  compose("Acme", smtp.Address.parse("noc@acme.example") else panic("that's an address"), digest)
+}
+
 test "a letter lists prefixes and communities in numeric order" {
   var digest = Digest {}
   digest.changes[parse_prefix("2001:db8::/32")] = Set.of([Change.prepends(2, 0)])
@@ -13,7 +17,7 @@ test "a letter lists prefixes and communities in numeric order" {
     :blackholed,
   ])
 
-  letter = compose("Acme", digest)
+  letter = letter_to_acme(digest)
   expect letter.subject == "Route changes for Acme: 3 prefixes, 1 newly blackholed"
   expect letter.body == """
     Hello Acme,
@@ -39,5 +43,5 @@ test "a letter lists prefixes and communities in numeric order" {
 test "the subject mentions blackholes only if there are some" {
   var digest = Digest {}
   digest.changes[parse_prefix("10.0.0.0/8")] = Set.of([Change.prepends(0, 1)])
-  expect compose("Acme", digest).subject == "Route changes for Acme: 1 prefix"
+  expect letter_to_acme(digest).subject == "Route changes for Acme: 1 prefix"
 }

@@ -1,0 +1,46 @@
+// Reads the register and the dumps from their files.
+import io
+import ./digest { Dump }
+import ./register { Register }
+import ./route { BadLine }
+
+// Why a run was refused. Nothing has been sent by then.
+pub data BadInput { message: LogLine }
+
+// Skips blank lines, and comments, which start with #.
+fn each_entry(path: Path, handle: fn(Str) fails BadLine) {
+  reader = io.reader(path) catch e { fail BadInput { message: "{e}" } }
+  name = copy reader.name
+  var line_number = 0
+  reader.each_line(bytes => {
+    line_number += 1
+    line = bytes.trim()
+    if line.is_empty() or line.starts_with("#") { return }
+    handle(line.utf8() else fail BadLine { reason: "the line isn't UTF-8" })
+  }) catch e {
+    fail match e {
+      BadLine(bad) => BadInput { message: "{name}, line {line_number}: {bad.reason}" }
+      io.Error(failure) => BadInput { message: "{failure}" }
+    }
+  }
+}
+
+pub fn read_register(path: Path) -> Register {
+  var register = Register.new()
+  each_entry(path, line => register.add_line(line))
+  register
+}
+
+pub fn read_dump(path: Path, register: Register) -> Dump {
+  var dump = Dump {}
+  each_entry(path, line => dump.add_line(line, register))
+  dump
+}
+
+// With one file given twice, a passing change would count as persistent, or every change be missed.
+pub fn require_different(a: Path, b: Path) {
+  is_same = io.is_same_file(a, b) catch e { fail BadInput { message: "{e}" } }
+  if is_same {
+    fail BadInput { message: "the same file is given for two of the dumps" }
+  }
+}
