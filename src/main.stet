@@ -1,10 +1,13 @@
 // The route-digest command. It reads all of its input before it prints or sends anything.
 import cli
 import io
+import settings
+import smtp
 import ./community { Community }
 import ./digest { Comparison }
 import ./input { BadInput }
 import ./letter { Letter }
+import ./relay { Outcome, Relay, Security }
 
 // Tells each customer how the routes for their prefixes have changed. A change counts only if both
 // later dumps differ from the baseline in the same way.
@@ -18,10 +21,22 @@ data Options {
 }
 
 type Command =
-  | preview  // print the mails, and send nothing
+  | preview        // print the mails, and send nothing
+  | send(Sending)  // send the mails
+
+data Sending {
+  from: Text,                 // the sender's address
+  relay: settings.Peer,       // the SMTP relay
+  tls: Security = :starttls,  // how to secure the connection
+}
+
+Sending is cli.Cli {
+  from as "--from ADDRESS", relay as "--relay HOST:PORT", tls as "--tls"
+}
 
 Options is cli.Cli { blackhole as "--blackhole COMMUNITY", command as "COMMAND" }
 
+const exit_not_all_sent: u8 = 1
 const exit_bad_input: u8 = 2
 const exit_output_lost: u8 = 3
 
@@ -38,7 +53,9 @@ fn prepare_letters(options: Options) -> List<Letter> {
     own_blackholes: options.blackhole,
   }
 
-  letter.compose_all(register, comparison.digests(register))
+  letters = letter.compose_all(register, comparison.digests(register))
+  if letters.is_empty() { Log.line("route-digest: no changes to report") }
+  letters
 }
 
 fn preview(letters: [Letter]) -> u8 {
@@ -55,14 +72,48 @@ fn preview(letters: [Letter]) -> u8 {
   0
 }
 
-fn main() -> u8 {
-  options = cli.read<Options>("route-digest") catch e { return cli.report(e) }
-  letters = prepare_letters(options) catch BadInput(bad) {
-    return io.report(exit_bad_input, "route-digest: {bad.message}")
+fn configure_relay(sending: Sending) -> Relay {
+  sender = smtp.Address.parse(sending.from)
+    else fail BadInput { message: "--from isn't a mail address" }
+  Relay { peer: sending.relay, security: sending.tls, sender }
+}
+
+// Prints each outcome before it starts the next mail, so that a run that's killed leaves a record.
+fn send_all(relay: Relay, letters: [Letter]) -> u8 {
+  var exit_code: u8 = 0, is_relay_usable = true
+  for mail in letters {
+    outcome = if is_relay_usable { relay.send(mail) } else { Outcome.not_sent("not tried") }
+    if outcome is :relay_unusable(_) { is_relay_usable = false }
+    if outcome is not :sent { exit_code = exit_not_all_sent }
+
+    to = "{mail.customer} <{mail.address.as_str()}>"
+    line = match outcome {
+      :sent => "sent: {to}"
+      :not_sent(reason) | :relay_unusable(reason) => "not sent: {to}: {reason}"
+      :maybe_sent(reason) => "maybe sent: {to}: {reason}"
+    }
+
+    io.write_stdout("{line}\n") catch e {
+      return io.report(exit_output_lost, "route-digest: {e}, so it stopped after {line}")
+    }
   }
 
-  if letters.is_empty() { Log.line("route-digest: no changes to report") }
+  exit_code
+}
+
+fn run(options: Options) -> u8 {
+  // Nothing is sent in a preview, or until all of the input has been read and found good.
+  claim if options.command is :preview { Relay.send never called }
+  claim before Relay.send(_, _) { prepare_letters returned _ }
+  claim never uses network except [Relay.send]
+
   match options.command {
-    :preview => preview(letters)
+    :preview => preview(prepare_letters(options))
+    :send(sending) => send_all(configure_relay(sending), prepare_letters(options))
   }
+}
+
+fn main() -> u8 {
+  options = cli.read<Options>("route-digest") catch e { return cli.report(e) }
+  run(options) catch BadInput(bad) { io.report(exit_bad_input, "route-digest: {bad.message}") }
 }

@@ -1,5 +1,8 @@
 // These tests run the real main on a simulated machine, which starts with the files in example/.
-import server/scenarios { CommandResult, run_command, write_file }
+import server/scenarios {
+  CommandResult, checkpoint, mail_relay_address, run_command, set_certificate_problem, set_peer,
+  write_file,
+}
 
 const register_file: [u8] = embed "../example/register.txt"
 const baseline_file: [u8] = embed "../example/baseline.txt"
@@ -102,5 +105,67 @@ test "a missing dump, or one that's given twice, is refused" with scenarios {
       expect run_command("preview --register register --baseline baseline {rest}")
         == refused("the same file is given for two of the dumps")
     }
+  })
+}
+
+fn send_command() -> Text {
+  "send {inputs} --from routing@provider.example --relay {mail_relay_address("smtp")}"
+}
+
+test "each customer with changes gets one mail, about their own prefixes" with scenarios {
+  send = send_command()
+  with_example(() => {
+    since = checkpoint()
+    expect run_command(send) == CommandResult {
+      stdout: "sent: Acme Corp <noc@acme.example>\nsent: Birch Net <peering@birch.example>\n",
+    }
+
+    expect since.outgoing_calls("MAIL").size == 2
+    expect since.outgoing_calls("MAIL noc@acme.example")[0].body.contains("192.0.2.66/32")
+
+    birch = since.outgoing_calls("MAIL peering@birch.example")[0]
+    expect birch.header("subject") == "Route changes for Birch Net: 1 prefix"
+    expect birch.body.replace("\r", "")
+      == "Hello Birch Net,\n\n{introduction}\n\n198.51.100.0/24\n  Prepends changed from 1 to 0\n"
+  })
+}
+
+test "nothing is sent if the last line of the last dump is bad" with scenarios {
+  send = send_command()
+  with_example(() => {
+    since = checkpoint()
+    write_file("second", concat([second_file, "10.0.0.0/8 | 64500"]))
+    expect run_command(send) == refused("\"second\", line 7: expected PREFIX | PATH | COMMUNITIES")
+    expect since.outgoing_calls("MAIL").is_empty()
+  })
+}
+
+test "a relay that's down or can't be trusted is tried only once" with scenarios {
+  send = send_command()
+  with_example(() => {
+    since = checkpoint()
+    if each(true, false) {
+      set_peer("smtp", :down)
+    } else {
+      set_certificate_problem("smtp", :wrong_host)
+    }
+
+    result = run_command(send)
+    expect result.exit_code == 1
+    expect result.stdout.starts_with("not sent: Acme Corp <noc@acme.example>: ")
+    expect result.stdout.ends_with("\nnot sent: Birch Net <peering@birch.example>: not tried\n")
+    expect since.outgoing_calls("MAIL").is_empty()
+  })
+}
+
+test "a relay that takes a mail and never answers leaves it in doubt" with scenarios {
+  send = send_command()
+  with_example(() => {
+    since = checkpoint()
+    set_peer("smtp", each(scenarios.PeerResponse.stall, :drop))
+    result = run_command(send)
+    expect result.exit_code == 1
+    expect result.stdout.lines().map(line => line.cut(':').0) == ["maybe sent", "maybe sent"]
+    expect since.outgoing_calls("MAIL").size == 2
   })
 }

@@ -68,7 +68,7 @@ pub fn Register.add_line(edit self, line: Str) {
 
   name = name_field.trim()
   if name.is_empty() { fail BadLine { reason: "the customer has no name" } }
-  if name.char_list().any(char => char == '\t' or char.is_unsafe_to_print()) {
+  if name.char_list().any(char => char.is_unsafe_to_print()) {
     fail BadLine { reason: "the name {name} has a control character" }
   }
 

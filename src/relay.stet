@@ -1,0 +1,131 @@
+// Hands one letter to an SMTP relay, over a connection of its own.
+import codec
+import error
+import net
+import settings
+import smtp
+import tasks
+import tls { Tls }
+import ./letter { Letter }
+
+// RFC 5321, 4.5.3.2. To give up sooner on the last reply would leave more mails in doubt.
+const reply_timeout = 5m
+const last_reply_timeout = 10m
+
+pub type Security = starttls | implicit | off
+
+pub data Relay { peer: settings.Peer, security: Security, sender: smtp.Address }
+
+pub type Outcome =
+  | sent
+  | not_sent(LogLine)
+  | relay_unusable(LogLine)  // It wasn't sent, and no other mail would be.
+  | maybe_sent(LogLine)
+
+// How far a send has got. A failure after `body_sent` may come after the relay took the mail.
+type Session { client: smtp.Client, body_sent: Bool = false }
+
+pub fn Relay.send(self, letter: Letter) -> Outcome {
+  message = write_message(@sender, letter)
+  options = smtp.Options {
+    start_tls: if @security is :starttls { :required } else { :never },
+    implicit_tls: @security is :implicit,
+    size: message.size,
+  }
+
+  domain = @sender.as_str().cut_last('@').1 else panic("an address has a domain")
+  client = smtp.Client.new(domain, @sender, [letter.address], options)
+    else return :relay_unusable("{domain} can't be used as this host's name")
+
+  var session = Session { client }
+  session.run(self, message) catch e {
+    return match e {
+      smtp.Failure(failure) => session.outcome(
+        explain(failure, session.client),
+        is_refusal: failure is :refused and session.client.code >= 400,
+      )
+      error.Error(broken) => session.outcome("{broken.reason}", is_refusal: false)
+    }
+  }
+
+  :sent
+}
+
+fn write_message(sender: smtp.Address, letter: Letter) -> Text {
+  mail = smtp.Mail {
+    sender: smtp.Mailbox { name: "", address: sender },
+    to: [smtp.Mailbox { name: letter.customer, address: letter.address }],
+    subject: letter.subject,
+    text: letter.body,
+    headers: [smtp.Header { name: "Auto-Submitted", value: "auto-generated" }],
+  }
+
+  var message = ""
+  mail.write(Clock.now(), codec.hex(Random.bytes(16)), edit message) catch _ {
+    panic("the register refuses a name that can't go in a header")
+  }
+
+  message
+}
+
+// Returns only if the relay accepted the message.
+fn Session.run(edit self, relay: Relay, message: Str) {
+  connection = net.connect(relay.peer.host, relay.peer.port)
+  if relay.security is :implicit { secure(connection, relay) }
+
+  var step = smtp.Step.need_input, out = List<u8>()
+  loop {
+    step = match step {
+      :need_input => {
+        connection.add(out)
+        out.clear()
+        timeout = if @body_sent { last_reply_timeout } else { reply_timeout }
+        reply = tasks.limit_waits(timeout, () => connection.next())
+          else fail error.other("the relay closed the connection")
+        @client.read(reply, edit out)
+      }
+      :start_tls => {
+        secure(connection, relay)
+        @client.confirm_tls(edit out)
+      }
+      :sign_in => panic("the client has no login")
+      :send_body => {
+        if not @client.write_data(message, edit out) { panic("the client asked for the body") }
+        @body_sent = true
+        @client.end_data(edit out)
+      }
+      :sent => {
+        connection.add(out) catch _ {}  // This is only QUIT. The relay has the mail either way.
+        return
+      }
+      :partly_sent => panic("a mail has one recipient")
+      :failed(failure) => fail failure
+    }
+  }
+}
+
+fn secure(connection: net.Conn, relay: Relay) {
+  handshake = Tls.connect(connection, relay.peer.host, [], none, none)
+  if handshake is not :secured {
+    fail error.other("TLS failed: {tls.describe_connect(handshake)}")
+  }
+}
+
+fn Session.outcome(self, reason: LogLine, is_refusal: Bool) -> Outcome {
+  if @body_sent and not is_refusal {
+    :maybe_sent(reason)
+  } else if @client.has_sent_mail_command {
+    :not_sent(reason)
+  } else {
+    :relay_unusable(reason)
+  }
+}
+
+fn explain(failure: smtp.Failure, client: smtp.Client) -> LogLine {
+  match failure {
+    :refused => "the relay answered {client.code} {client.last_reply_text}"
+    :malformed => "the relay's reply isn't valid SMTP"
+    :no_tls => "the relay doesn't offer STARTTLS"
+    :no_auth_method | :no_eight_bit | :no_utf8 | :wrong_state => panic("the client was misused")
+  }
+}
