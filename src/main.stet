@@ -3,11 +3,12 @@ import cli
 import io
 import settings
 import smtp
+import tls { Tls }
 import ./community { Community }
 import ./digest { Comparison }
 import ./input { BadInput }
 import ./letter { Letter }
-import ./relay { Outcome, Relay, Security }
+import ./relay { Login, Outcome, Relay, Security }
 
 // Tells each customer how the routes for their prefixes have changed. A change counts only if both
 // later dumps differ from the baseline in the same way.
@@ -28,10 +29,12 @@ data Sending {
   from: Text,                 // the sender's address
   relay: settings.Peer,       // the SMTP relay
   tls: Security = :starttls,  // how to secure the connection
-}
+  ca: cli.File?,              // a PEM file of certificates to trust, in place of the system's
+  user: Text?,                // log in as this user, with the password in SMTP_PASSWORD
+} where tls is not :off or (user is none and ca is none), "--user and --ca need TLS"
 
 Sending is cli.Cli {
-  from as "--from ADDRESS", relay as "--relay HOST:PORT", tls as "--tls"
+  from as "--from ADDRESS", relay as "--relay HOST:PORT", tls as "--tls", user as "--user NAME"
 }
 
 Options is cli.Cli { blackhole as "--blackhole COMMUNITY", command as "COMMAND" }
@@ -75,7 +78,27 @@ fn preview(letters: [Letter]) -> u8 {
 fn configure_relay(sending: Sending) -> Relay {
   sender = smtp.Address.parse(sending.from)
     else fail BadInput { message: "--from isn't a mail address" }
-  Relay { peer: sending.relay, security: sending.tls, sender }
+  Relay {
+    peer: sending.relay,
+    security: sending.tls,
+    trust: sending.ca.map(file => load_trust(file.path())),
+    login: sending.user.map(user => read_login(user)),
+    sender,
+  }
+}
+
+fn load_trust(path: Path) -> tls.TrustStore {
+  match Tls.load_trust(path) {
+    :ok(trust) => trust
+    :refused(reason) => fail BadInput { message: "--ca can't be loaded: {reason}" }
+    else => fail BadInput { message: "--ca couldn't be read in time" }
+  }
+}
+
+fn read_login(user: Str) -> Login {
+  password = settings.secret("SMTP_PASSWORD")
+    else fail BadInput { message: "--user needs a password in SMTP_PASSWORD" }
+  Login { user, password }
 }
 
 // Prints each outcome before it starts the next mail, so that a run that's killed leaves a record.
@@ -105,7 +128,7 @@ fn run(options: Options) -> u8 {
   // Nothing is sent in a preview, or until all of the input has been read and found good.
   claim if options.command is :preview { Relay.send never called }
   claim before Relay.send(_, _) { prepare_letters returned _ }
-  claim never uses network except [Relay.send]
+  claim never uses network except [Relay.send, load_trust]
 
   match options.command {
     :preview => preview(prepare_letters(options))

@@ -169,3 +169,14 @@ test "a relay that takes a mail and never answers leaves it in doubt" with scena
     expect since.outgoing_calls("MAIL").size == 2
   })
 }
+
+test "a bad sender, or a login that can't work, is refused" with scenarios {
+  send = send_command()
+  with_example(() => {
+    expect run_command("send {inputs} --from routing --relay localhost:25")
+      == refused("--from isn't a mail address")
+    expect run_command("{send} --user ann") == refused("--user needs a password in SMTP_PASSWORD")
+    without_tls = run_command("{send} --user ann --tls off")
+    expect without_tls.exit_code == 2 and without_tls.stderr.contains("--user and --ca need TLS")
+  })
+}

@@ -14,7 +14,15 @@ const last_reply_timeout = 10m
 
 pub type Security = starttls | implicit | off
 
-pub data Relay { peer: settings.Peer, security: Security, sender: smtp.Address }
+pub data Login { user: Text, password: settings.Secret }
+
+pub data Relay {
+  peer: settings.Peer,
+  security: Security,
+  trust: tls.TrustStore?,  // With none, the system's root certificates are used.
+  login: Login?,
+  sender: smtp.Address,
+}
 
 pub type Outcome =
   | sent
@@ -30,6 +38,7 @@ pub fn Relay.send(self, letter: Letter) -> Outcome {
   options = smtp.Options {
     start_tls: if @security is :starttls { :required } else { :never },
     implicit_tls: @security is :implicit,
+    sign_in: if @login is none { :never } else { :password },
     size: message.size,
   }
 
@@ -88,7 +97,10 @@ fn Session.run(edit self, relay: Relay, message: Str) {
         secure(connection, relay)
         @client.confirm_tls(edit out)
       }
-      :sign_in => panic("the client has no login")
+      :sign_in => {
+        login = relay.login else panic("the client signs in only if there's a login")
+        @client.sign_in(login.user, login.password.expose(), edit out)
+      }
       :send_body => {
         if not @client.write_data(message, edit out) { panic("the client asked for the body") }
         @body_sent = true
@@ -105,7 +117,7 @@ fn Session.run(edit self, relay: Relay, message: Str) {
 }
 
 fn secure(connection: net.Conn, relay: Relay) {
-  handshake = Tls.connect(connection, relay.peer.host, [], none, none)
+  handshake = Tls.connect(connection, relay.peer.host, [], relay.trust, none)
   if handshake is not :secured {
     fail error.other("TLS failed: {tls.describe_connect(handshake)}")
   }
@@ -123,9 +135,12 @@ fn Session.outcome(self, reason: LogLine, is_refusal: Bool) -> Outcome {
 
 fn explain(failure: smtp.Failure, client: smtp.Client) -> LogLine {
   match failure {
+    // The reply's text is left out here, since it might echo the password.
+    :refused if client.stage() is :sign_in => "the relay answered {client.code} to the login"
     :refused => "the relay answered {client.code} {client.last_reply_text}"
     :malformed => "the relay's reply isn't valid SMTP"
     :no_tls => "the relay doesn't offer STARTTLS"
-    :no_auth_method | :no_eight_bit | :no_utf8 | :wrong_state => panic("the client was misused")
+    :no_auth_method => "the relay doesn't offer a login by password"
+    :no_eight_bit | :no_utf8 | :wrong_state => panic("the client was misused")
   }
 }

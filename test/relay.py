@@ -1,9 +1,11 @@
 #!/usr/bin/env python3
 """Sends mail with the built program to a small SMTP server, which misbehaves as it's told to."""
+import base64
 import email
 import email.policy
 import os
 import socket
+import ssl
 import subprocess
 import threading
 
@@ -14,7 +16,9 @@ class Relay:
     """`replies` maps the start of a command to its reply, or to None for a hang-up.
     The end of a message counts as the command `END recipient`."""
 
-    def __init__(self, replies={}):
+    def __init__(self, replies={}, tls=None):
+        self.tls = tls
+        self.logins = []
         self.replies = replies
         self.mails = {}
         self.connections = 0
@@ -39,12 +43,24 @@ class Relay:
         return reply == usual
 
     def converse(self, connection):
+        if self.tls == "implicit":
+            connection = certificate.wrap_socket(connection, server_side=True)
         lines = connection.makefile("rb")
         self.answer(connection, "GREETING", "220 relay.example")
         while command := lines.readline().decode().strip():
             if command.startswith("RCPT"):
                 recipient = command[len("RCPT TO:<"):-1]
-            if command != "DATA":
+            if command.startswith("EHLO") and self.tls:
+                self.answer(connection, command, "250-relay.example\r\n250-STARTTLS\r\n250 AUTH PLAIN")
+            elif command == "STARTTLS":
+                self.answer(connection, command, "220 go on")
+                connection = certificate.wrap_socket(connection, server_side=True)
+                lines = connection.makefile("rb")
+            elif command.startswith("AUTH PLAIN"):
+                assert isinstance(connection, ssl.SSLSocket)
+                self.logins.append(base64.b64decode(command.split()[2]))
+                self.answer(connection, command, "235 welcome")
+            elif command != "DATA":
                 self.answer(connection, command, "250 ok")
             elif self.answer(connection, command, "354 go on"):
                 message = b"".join(iter(lambda: lines.readline() or b".\r\n", b".\r\n"))
@@ -117,3 +133,27 @@ os.close(closed_end)
 expect(relay.send("--tls", "off", stdout=output), (3, []))
 expect(list(relay.mails), ["noc@c0.example"])
 assert "sent: Ann" in relay.run.stderr
+
+# TLS of both kinds, with a login.
+subprocess.run(
+    "openssl req -x509 -newkey ec -pkeyopt ec_paramgen_curve:P-256 -nodes -days 2 -subj /CN=relay"
+    " -addext subjectAltName=IP:127.0.0.1 -addext basicConstraints=critical,CA:FALSE"
+    " -keyout key.pem -out relay.pem".split(), check=True, capture_output=True)
+certificate = ssl.SSLContext(ssl.PROTOCOL_TLS_SERVER)
+certificate.load_cert_chain("relay.pem", "key.pem")
+os.environ["SMTP_PASSWORD"] = "hunter2"
+for kind in ["starttls", "implicit"]:
+    relay = Relay(tls=kind)
+    expect(relay.send("--tls", kind, "--ca", "relay.pem", "--user", "ann"), (0, ["sent"] * 3))
+    expect((len(relay.mails), relay.logins), (3, [b"\0ann\0hunter2"] * 3))
+
+    # A relay with an unknown certificate gets neither the password nor any mail.
+    relay = Relay(tls=kind)
+    expect(relay.send("--tls", kind, "--user", "ann"), (1, ["not sent"] * 3))
+    expect((relay.mails, relay.logins), ({}, []))
+
+# A wrong password is tried once, and isn't printed even if the relay echoes it.
+relay = Relay({"AUTH": "535 hunter2 is wrong"}, tls="starttls")
+expect(relay.send("--ca", "relay.pem", "--user", "ann"), (1, ["not sent"] * 3))
+expect(len(relay.logins), 1)
+assert "hunter2" not in relay.run.stdout + relay.run.stderr
