@@ -18,6 +18,7 @@ data Options {
   first: cli.File,  // the first later dump
   second: cli.File,  // the second later dump
   blackhole: List<Community>,  // a community that marks a blackhole, besides 65535:666
+  only: List<Text>,  // leave out the other customers, as when sending again after a failure
   command: Command,
 }
 
@@ -37,7 +38,9 @@ Sending is cli.Cli {
   from as "--from ADDRESS", relay as "--relay HOST:PORT", tls as "--tls", user as "--user NAME"
 }
 
-Options is cli.Cli { blackhole as "--blackhole COMMUNITY", command as "COMMAND" }
+Options is cli.Cli {
+  blackhole as "--blackhole COMMUNITY", only as "--only NAME", command as "COMMAND"
+}
 
 const exit_not_all_sent: u8 = 1
 const exit_bad_input: u8 = 2
@@ -49,6 +52,10 @@ fn prepare_letters(options: Options) -> List<Letter> {
   input.require_different(options.first.path(), options.second.path())
 
   register = input.read_register(options.register.path())
+  if options.only.first_where(name => not register.addresses.has(name)) is some(unknown) {
+    fail BadInput { message: "--only names {unknown}, who isn't in the register" }
+  }
+
   comparison = Comparison {
     baseline: input.read_dump(options.baseline.path(), register),
     first: input.read_dump(options.first.path(), register),
@@ -56,7 +63,8 @@ fn prepare_letters(options: Options) -> List<Letter> {
     own_blackholes: options.blackhole,
   }
 
-  letters = letter.compose_all(register, comparison.digests(register))
+  var letters = letter.compose_all(register, comparison.digests(register))
+  if not options.only.is_empty() { letters.retain(mail => options.only.has(mail.customer)) }
   if letters.is_empty() { Log.line("route-digest: no changes to report") }
   letters
 }

@@ -180,3 +180,15 @@ test "a bad sender, or a login that can't work, is refused" with scenarios {
     expect without_tls.exit_code == 2 and without_tls.stderr.contains("--user and --ca need TLS")
   })
 }
+
+test "--only mails just the named customers, and only if they have changes" with scenarios {
+  send = send_command()
+  with_example(() => {
+    since = checkpoint()
+    expect run_command("{send} --only 'Birch Net' --only Acme")
+      == refused("--only names Acme, who isn't in the register")
+    expect run_command("{send} --only 'Birch Net' --only 'Cedar Labs'")
+      == CommandResult { stdout: "sent: Birch Net <peering@birch.example>\n" }
+    expect since.outgoing_calls("MAIL").size == 1
+  })
+}
