@@ -55,10 +55,59 @@ pub fn Register.owners(self, prefix: Net) -> Set<Text> {
   owners
 }
 
+// Returns the network that `half` is half of, and its other half. A /0 is half of nothing.
+fn whole_and_other_half(half: Net) -> (Net, Net)? {
+  proved require addr.is_network_start(half.first, half.prefix_length)
+  claim if result is some((whole, other)) {
+    addr.is_network_start(whole.first, whole.prefix_length) and every address: addr.Addr {
+      if spans(whole, address) { spans(half, address) or spans(other, address) }
+    }
+  }
+
+  whole = try Net.new(half.first, half.prefix_length - 1)
+  inside_other = flip_bit(half.first, half.prefix_length - 1)
+  other = Net.new(inside_other, half.prefix_length) else panic("the halves have the same length")
+  (whole, other)
+}
+
+// Bit 0 is the highest.
+fn flip_bit(address: addr.Addr, bit: Int) -> addr.Addr {
+  proved require 0 <= bit < if address is :v4(_) { 32 } else { 128 }
+  claim every other: addr.Addr {
+    if addr.shares_prefix(address, bit, other) {
+      addr.shares_prefix(address, bit + 1, other) or addr.shares_prefix(result, bit + 1, other)
+    }
+  }
+
+  match address {
+    :v4(number) => :v4(number ^ (u32(1) << (31 - bit)))
+    :v6(high, low) if bit < 64 => :v6(high ^ (u64(1) << (63 - bit)), low)
+    :v6(high, low) => :v6(high, low ^ (u64(1) << (127 - bit)))
+  }
+}
+
+spec fn spans(block: Net, address: addr.Addr) -> Bool {
+  addr.shares_prefix(block.first, block.prefix_length, address)
+}
+
+spec fn Register.has_address(self, customer: Text, address: addr.Addr) -> Bool {
+  any block, names in @holders { names.has(customer) and spans(block, address) }
+}
+
+// A customer who holds both halves of a network holds all of it, and may announce it as one prefix.
 fn Register.add_block(edit self, customer: Text, block: Net) {
   proved require addr.is_network_start(block.first, block.prefix_length)
 
+  // Joining halves never gives anyone an address that they didn't register.
+  claim every name: Text, address: addr.Addr {
+    if @has_address(name, address) {
+      (old self).has_address(name, address) or (name == customer and spans(block, address))
+    }
+  }
+
   @holders.get_or_insert(block, Set()).add(customer)
+  some((whole, other_half)) = whole_and_other_half(block) else return
+  if @holders.get(other_half) is some(names) and names.has(customer) { @add_block(customer, whole) }
 }
 
 // A customer may have several lines, which all have to give the same address.

@@ -62,3 +62,35 @@ test "a malformed line, or a second address, is refused" {
   )
   expect register_of(["A | a@a.example | 10.0.0.0/8", line]) fails BadLine { .. }
 }
+
+test "a prefix may span adjacent blocks, but only if one customer has all of them" {
+  register = register_of([
+    "A | a@a.example | 10.0.3.0/24 10.0.0.0/23 10.0.2.0/24 2001:db8::/33 2001:db8:8000::/33",
+    "B | b@b.example | 10.0.4.0/22 10.0.9.0/24 10.0.10.0/24",
+  ])
+  expect register.owners_of(each("10.0.0.0/22", "10.0.2.0/23", "2001:db8::/32")) == ["A"]
+  expect register.owners_of(each("10.0.0.0/21", "10.0.8.0/23", "10.0.8.0/22", "2001:db8::/31"))
+    == []
+}
+
+// One of the 15 networks inside 10.0.0.0/29, as its first host and its length.
+fn small_net(number: u8) -> (Int, Int) {
+  length = 29 + Int(number) % 4
+  hosts = 1 << (32 - length)
+  (Int(number) / 4 % 8 / hosts * hosts, length)
+}
+
+fn has_host(net: (Int, Int), host: Int) -> Bool { net.0 <= host < net.0 + (1 << (32 - net.1)) }
+
+test "a prefix is a customer's exactly if each address in it is registered" (numbers: List<u8>) {
+  blocks = numbers.map(number => small_net(number))
+  register =
+    register_of(["A | a@a.example | {blocks.map(net => "10.0.0.{net.0}/{net.1}").join(" ")}"])
+  for number in 0..32 {
+    prefix = small_net(u8(number))
+    is_inside = [0, 1, 2, 3, 4, 5, 6, 7].all(
+      host => not has_host(prefix, host) or blocks.any(block => has_host(block, host))
+    )
+    expect register.owners_of("10.0.0.{prefix.0}/{prefix.1}").has("A") == is_inside
+  }
+}
