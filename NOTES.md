@@ -15,3 +15,14 @@
 4. If none of my prefixes changed, I get no mail. Otherwise I get one in a run.
 5. Nobody is mailed from input that couldn't be read in full, or in a dry run.
 6. The engineer is never told that a mail was sent when it wasn't, or that it wasn't when it may have been.
+
+## Other rules
+- Each change persists or not by itself: a community that both later dumps add is reported even if they differ in others. They have to agree on a new prepend count exactly, but may blackhole a prefix with different communities.
+- A blackhole community that's added to an existing route is also listed as an added community. A lifted blackhole shows only as a removed community.
+- Prepend counts are compared even if the origin changed. A path that's empty or ends in a set has 0 prepends.
+- A prefix inside several customers' blocks is reported to each. One that spans a customer's adjacent blocks, as a /23 does two /24s, is theirs. IPv4-mapped IPv6 prefixes don't count as IPv4.
+- One bad line refuses the run, even if it's about nobody's prefix. A prefix needs its length, and can't have bits set past it.
+- A customer has one mail address, which is ASCII. Customers who share one each get their own mail.
+- The same file can't be given for two of the dumps. A dump with no customer's route is accepted, with a warning.
+- Mails go out in the register's order. In each, prefixes and communities are in numeric order.
+- Trouble with one mail doesn't stop the rest, and nothing is retried. If the relay can't be reached, or refuses the session or the login, the rest aren't tried. Sending also stops if an outcome can't be printed.

@@ -34,6 +34,12 @@ pub fn read_register(path: Path) -> Register {
 pub fn read_dump(path: Path, register: Register) -> Dump {
   var dump = Dump {}
   each_entry(path, line => dump.add_line(line, register))
+
+  // A failed export leaves an empty file, which would otherwise look like a quiet day.
+  if dump.routes.is_empty() {
+    Log.line("route-digest: warning: {path} has no customer's route")
+  }
+
   dump
 }
 

@@ -76,6 +76,16 @@ test "a dump's byte-order mark, line endings and blank lines aren't changes" wit
   })
 }
 
+test "an empty dump gets a warning" with scenarios {
+  with_example(() => {
+    write_file("second", "")
+    expect run_command("preview {inputs}").stderr.lines() == [
+      "route-digest: warning: second has no customer's route",
+      "route-digest: no changes to report",
+    ]
+  })
+}
+
 test "the provider's own community marks a blackhole only if it's named" with scenarios {
   with_example(() => {
     for name in ["first", "second"] { write_file(name, "192.0.2.1/32 | 64496 | 64500:0:666") }
