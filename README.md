@@ -51,10 +51,10 @@ For the routes and blocks as they were read:
 - Adding a block, and joining it to adjacent ones, gives nobody an IP address that they didn't register.
 - A prepend count is the number of times that the origin repeats at the end of the path, after its first appearance.
 - A mail is composed only for a customer who has a digest, and is given that customer's registered address.
-- Nothing is sent by `preview`, or before all four files have been read without an error.
+- Nothing is sent by `preview`, or before every mail has been prepared.
 
 ## What's only tested
 
-- Reading the files, keeping every customer's route from a dump, and that adjacent blocks are always joined.
+- Reading the files, refusing a bad line, keeping every customer's route from a dump, and that adjacent blocks are always joined.
 - That each digest becomes one mail, whose words say what the digest does. A plain model checks the whole preview of a million-route table.
 - Sending, TLS, logging in and the outcome that's printed, against a simulated relay and a small real one that refuses and hangs up.
