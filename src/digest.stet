@@ -9,13 +9,41 @@ pub data Dump { routes: Map<Net, Route> = Map() }
 
 // Every line is checked, but only customers' routes are kept, since a dump may be a full table.
 pub fn Dump.add_line(edit self, line: Str, register: Register) {
+  // A line is refused only if it's malformed, or contradicts an earlier one for a customer's
+  // prefix.
+  claim if parse_line(line) returns (prefix, route) {
+    fails
+      == (register.has_owner(prefix)
+        and (old @routes).get(prefix) is some(earlier)
+        and earlier != route)
+  } else {
+    fails
+  }
+
+  // A customer's route is kept as the line gives it, and no other route appears.
+  claim if succeeds { @has_route_of(line, register) }
+  claim every prefix, route in @routes {
+    (old @routes).has(prefix)
+      or (parse_line(line) returns parsed and identical(parsed, (prefix, route)))
+  }
+
+  // No line, good or bad, drops or alters a route that was already read.
+  claim every prefix, route in old @routes { identical(@routes.get(prefix), some(route)) }
+
   (prefix, route) = parse_line(line)
   if register.owners(prefix).is_empty() { return }
-  if @routes.get(prefix) is some(earlier) and earlier != route {
+  if @routes.get(prefix) is some(earlier) {
+    if earlier == route { return }
     fail BadLine { reason: "an earlier line gives {prefix} other communities or prepends" }
   }
 
   @routes[prefix] = route
+}
+
+// Whether the line is well formed, and the dump has its route if that's for a customer's prefix.
+pub spec fn Dump.has_route_of(self, line: Str, register: Register) -> Bool {
+  parse_line(line) returns (prefix, route)
+    and (not register.has_owner(prefix) or @routes.get(prefix) == route)
 }
 
 pub data Comparison { baseline: Dump, first: Dump, second: Dump, own_blackholes: List<Community> }

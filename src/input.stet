@@ -2,7 +2,7 @@
 import io
 import ./digest { Dump }
 import ./register { Register }
-import ./route { BadLine }
+import ./route { BadLine, parse_line }
 
 // Why a run was refused. Nothing has been sent by then.
 pub data BadInput { message: LogLine }
@@ -32,6 +32,22 @@ pub fn read_register(path: Path) -> Register {
 }
 
 pub fn read_dump(path: Path, register: Register) -> Dump {
+  // A bad line is never passed over.
+  claim if succeeds { Dump.add_line never failed }
+
+  // The dump has the route of each line that's about a customer's prefix, and no other route.
+  claim if succeeds {
+    every Dump.add_line(_, line, _) returned _ { result.has_route_of(line, register) }
+  }
+
+  claim if succeeds {
+    every prefix, route in result.routes {
+      any Dump.add_line(_, line, _) returned _ {
+        parse_line(line) returns parsed and identical(parsed, (prefix, route))
+      }
+    }
+  }
+
   var dump = Dump {}
   each_entry(path, line => dump.add_line(line, register))
 

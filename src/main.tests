@@ -10,6 +10,8 @@ const first_file: [u8] = embed "../example/first.txt"
 const second_file: [u8] = embed "../example/second.txt"
 const inputs = "--register register --baseline baseline --first first --second second"
 
+const killed = 137  // The exit code of a run that a simulated crash or power loss ended.
+
 const introduction = """
   The routes that we carry for your prefixes have changed since our last
   report. Each change below was seen in both of our latest route dumps.
@@ -114,6 +116,19 @@ test "a missing dump, or one that's given twice, is refused" with scenarios {
     ] {
       expect run_command("preview --register register --baseline baseline {rest}")
         == refused("the same file is given for two of the dumps")
+    }
+  })
+}
+
+test "whichever read or write fails, a preview is complete or says that it failed" with scenarios {
+  with_example(() => {
+    whole = run_command("preview {inputs}")
+    result = simulate(() => run_command("preview {inputs}"))
+    match result.exit_code {
+      2 => expect result.stdout == ""
+      3 => expect whole.stdout.starts_with(result.stdout) and result.stderr.contains("incomplete")
+      code if code == killed => expect whole.stdout.starts_with(result.stdout)
+      else => expect result == whole
     }
   })
 }

@@ -19,6 +19,10 @@ pub spec fn Register.covers(self, customer: Text, prefix: Net) -> Bool {
   any block, names in @holders { names.has(customer) and block.contains_net(prefix) }
 }
 
+pub spec fn Register.has_owner(self, prefix: Net) -> Bool {
+  any customer: Text { @covers(customer, prefix) }
+}
+
 // Only one block of each length can contain a prefix, so it's enough to look that one up.
 proof fn only_block_of_its_length(block: Net, prefix: Net) {
   require addr.is_network_start(block.first, block.prefix_length), block.contains_net(prefix)
@@ -32,6 +36,8 @@ pub fn Register.owners(self, prefix: Net) -> Set<Text> {
   claim every customer: Text {
     if @covers(customer, prefix) { result.has(customer) }
   }
+
+  claim result.is_empty() == not @has_owner(prefix)
 
   var owners = Set<Text>()
   for length in 0..prefix.prefix_length + 1 {
