@@ -1,7 +1,8 @@
 // Reads the register and the dumps from their files.
+import addr
 import io
 import ./digest { Dump }
-import ./register { Register }
+import ./register { Register, parse_entry }
 import ./route { BadLine, parse_line }
 
 // Why a run was refused. Nothing has been sent by then.
@@ -26,6 +27,26 @@ fn each_entry(path: Path, handle: fn(Str) fails BadLine) {
 }
 
 pub fn read_register(path: Path) -> Register {
+  // A bad line is never passed over.
+  claim if succeeds { Register.add_line never failed }
+
+  // A customer has exactly the IP addresses that their own lines give them.
+  claim if succeeds {
+    every name: Text, address: addr.Addr {
+      result.has_address(name, address)
+        == any Register.add_line(_, line) returned _ {
+          parse_entry(line) returns entry and entry.gives(name, address)
+        }
+    }
+  }
+
+  // Each line's customer is registered, with that line's mail address.
+  claim if succeeds {
+    every Register.add_line(_, line) returned _ {
+      parse_entry(line) returns entry and result.addresses.get(entry.customer) == entry.address
+    }
+  }
+
   var register = Register.new()
   each_entry(path, line => register.add_line(line))
   register

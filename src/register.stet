@@ -12,7 +12,17 @@ pub type Register {
 }
   claim every block, _ in @holders { addr.is_network_start(block.first, block.prefix_length) }
 
-pub fn Register.new() -> Register { Register {} }
+  // Whoever holds a block can be mailed.
+  claim every _, names in @holders {
+    every name in names { @addresses.has(name) }
+  }
+
+pub fn Register.new() -> Register {
+  claim result.addresses.is_empty()
+  claim every name: Text, address: addr.Addr { not result.has_address(name, address) }
+
+  Register {}
+}
 
 // Whether the whole prefix falls inside a block that the customer holds.
 pub spec fn Register.covers(self, customer: Text, prefix: Net) -> Bool {
@@ -92,32 +102,53 @@ fn flip_bit(address: addr.Addr, bit: Int) -> addr.Addr {
   }
 }
 
-spec fn spans(block: Net, address: addr.Addr) -> Bool {
+pub spec fn spans(block: Net, address: addr.Addr) -> Bool {
   addr.shares_prefix(block.first, block.prefix_length, address)
 }
 
-spec fn Register.has_address(self, customer: Text, address: addr.Addr) -> Bool {
+pub spec fn Register.has_address(self, customer: Text, address: addr.Addr) -> Bool {
   any block, names in @holders { names.has(customer) and spans(block, address) }
 }
 
 // A customer who holds both halves of a network holds all of it, and may announce it as one prefix.
 fn Register.add_block(edit self, customer: Text, block: Net) {
-  proved require addr.is_network_start(block.first, block.prefix_length)
+  proved require addr.is_network_start(block.first, block.prefix_length), @addresses.has(customer)
 
-  // Joining halves never gives anyone an address that they didn't register.
+  // The customer gains the block's addresses. Joining halves gives nobody any more, and takes none.
   claim every name: Text, address: addr.Addr {
-    if @has_address(name, address) {
-      (old self).has_address(name, address) or (name == customer and spans(block, address))
-    }
+    @has_address(name, address)
+      == ((old self).has_address(name, address) or (name == customer and spans(block, address)))
   }
+
+  claim identical(@addresses, old @addresses)
 
   @holders.get_or_insert(block, Set()).add(customer)
   some((whole, other_half)) = whole_and_other_half(block) else return
   if @holders.get(other_half) is some(names) and names.has(customer) { @add_block(customer, whole) }
 }
 
-// A customer may have several lines, which all have to give the same address.
-pub fn Register.add_line(edit self, line: Str) {
+// What one line of the register says.
+pub data Entry { customer: Text, address: smtp.Address, blocks: List<Net> }
+
+pub spec fn Entry.gives(self, name: Text, address: addr.Addr) -> Bool {
+  name == @customer and any block in @blocks { spans(block, address) }
+}
+
+pub fn parse_entry(line: Str) -> Entry {
+  // The customer and the address are the first two fields, and each word of the third is a block.
+  claim if succeeds {
+    fields = line.parts('|')
+    fields.size == 3
+      and result.customer == fields[0].trim()
+      and smtp.Address.parse(fields[1].trim()) == result.address
+      and result.blocks.size == fields[2].word_list().size
+      and every at, word in fields[2].word_list() { addr.parse_net(word) == result.blocks[at] }
+  }
+
+  claim if succeeds {
+    every block in result.blocks { addr.is_network_start(block.first, block.prefix_length) }
+  }
+
   [name_field, address_field, blocks_field] = line.split('|').list()
     else fail BadLine { reason: "expected NAME | ADDRESS | BLOCKS" }
 
@@ -129,10 +160,59 @@ pub fn Register.add_line(edit self, line: Str) {
 
   address = smtp.Address.parse(address_field.trim())
     else fail BadLine { reason: "{address_field.trim()} isn't a mail address" }
-  if @addresses.get(name) is some(earlier) and earlier.as_str() != address.as_str() {
-    fail BadLine { reason: "{name} already has the address {earlier.as_str()}" }
+  words = blocks_field.words().list()
+  var blocks = List<Net>()
+  for at, word in words {
+    invariant blocks.size == at
+      and every done in 0..at { addr.parse_net(words[done]) == blocks[done] }
+
+    blocks.push(parse_prefix(word))
   }
 
-  @addresses[name] = address
-  for word in blocks_field.words() { @add_block(name, parse_prefix(word)) }
+  Entry { customer: name, address, blocks }
+}
+
+// A customer may have several lines, which all have to give the same address.
+pub fn Register.add_line(edit self, line: Str) {
+  // A line is refused only if it's malformed, or gives its customer a second address.
+  claim if parse_entry(line) returns entry {
+    fails
+      == ((old @addresses).get(entry.customer) is some(earlier)
+        and earlier.as_str() != entry.address.as_str())
+  } else {
+    fails
+  }
+
+  // The line's blocks and its mail address are kept, and go to its customer alone.
+  claim if succeeds and parse_entry(line) returns entry {
+    (every name: Text, address: addr.Addr {
+      @has_address(name, address)
+        == ((old self).has_address(name, address) or entry.gives(name, address))
+    })
+      and every name: Text {
+        @addresses.get(name)
+          == if name == entry.customer { some(entry.address) } else { (old @addresses).get(name) }
+      }
+  }
+
+  // No line, good or bad, redirects a customer's mail.
+  claim every name, address in old @addresses { @addresses.get(name) == address }
+
+  Entry { customer, address: mailbox, blocks } = parse_entry(line)
+  if @addresses.get(customer) is some(earlier) and earlier.as_str() != mailbox.as_str() {
+    fail BadLine { reason: "{customer} already has the address {earlier.as_str()}" }
+  }
+
+  @addresses[customer] = mailbox
+  spec addresses = @addresses
+  for at, block in blocks {
+    invariant identical(@addresses, addresses)
+    invariant every name: Text, address: addr.Addr {
+      @has_address(name, address)
+        == ((old self).has_address(name, address)
+          or (name == customer and any done in 0..at { spans(blocks[done], address) }))
+    }
+
+    @add_block(customer, block)
+  }
 }

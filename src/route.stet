@@ -33,6 +33,7 @@ pub fn prepend_count(path: [Hop]) -> Size {
 // The length is required, so that a prefix which has lost it isn't taken for a single address.
 pub fn parse_prefix(text: Str) -> addr.Net {
   claim if succeeds { addr.is_network_start(result.first, result.prefix_length) }
+  claim if succeeds { addr.parse_net(text) == result }
 
   if not text.has('/') {
     fail BadLine { reason: "{text} isn't a prefix, such as 192.0.2.0/24" }
