@@ -1,6 +1,8 @@
 // The customers and their address blocks. A line of the register looks like this:
 //
 //     Acme Corp | noc@acme.example | 192.0.2.0/24 2001:db8::/32
+part proofs/register
+
 import addr { Net }
 import smtp
 import ./route { BadLine, parse_prefix }
@@ -10,7 +12,10 @@ pub type Register {
   pub readonly addresses: Map<Text, smtp.Address> = Map(),
   holders: Map<Net, Set<Text>> = Map(),
 }
-  claim every block, _ in @holders { addr.is_network_start(block.first, block.prefix_length) }
+  claim every block, _ in @holders { is_network(block) }
+
+  // Whoever holds both halves of a network holds the whole of it too.
+  claim every name: Text, whole: Net { is_joined(@holders, name, whole) }
 
   // Whoever holds a block can be mailed.
   claim every _, names in @holders {
@@ -33,11 +38,21 @@ pub spec fn Register.has_owner(self, prefix: Net) -> Bool {
   any customer: Text { @covers(customer, prefix) }
 }
 
-// Only one block of each length can contain a prefix, so it's enough to look that one up.
-proof fn only_block_of_its_length(block: Net, prefix: Net) {
-  require addr.is_network_start(block.first, block.prefix_length), block.contains_net(prefix)
+// Whether the customer registered every address in the prefix.
+pub spec fn Register.has_all_of(self, customer: Text, prefix: Net) -> Bool {
+  every address: addr.Addr {
+    if spans(prefix, address) { @has_address(customer, address) }
+  }
+}
 
-  claim Net.new(prefix.first, block.prefix_length) == block
+// It makes no difference how a customer's addresses were cut into blocks.
+pub proof fn covers_by_address(register: Register, customer: Text, prefix: Net) {
+  require is_network(prefix)
+
+  claim register.covers(customer, prefix) == register.has_all_of(customer, prefix)
+
+  if register.has_all_of(customer, prefix) { covered_if_all_held(register, customer, prefix) }
+  if register.covers(customer, prefix) { all_held_if_covered(register, customer, prefix) }
 }
 
 // Blocks may overlap, so a prefix can belong to several customers.
@@ -73,12 +88,15 @@ pub fn Register.owners(self, prefix: Net) -> Set<Text> {
 
 // Returns the network that `half` is half of, and its other half. A /0 is half of nothing.
 fn whole_and_other_half(half: Net) -> (Net, Net)? {
-  proved require addr.is_network_start(half.first, half.prefix_length)
+  proved require is_network(half)
   claim if result is some((whole, other)) {
-    addr.is_network_start(whole.first, whole.prefix_length) and every address: addr.Addr {
+    is_network(whole) and every address: addr.Addr {
       if spans(whole, address) { spans(half, address) or spans(other, address) }
     }
   }
+
+  claim (result is none) == (half.prefix_length == 0)
+  claim if result is some((whole, other)) { are_halves(half, other, whole) }
 
   whole = try Net.new(half.first, half.prefix_length - 1)
   inside_other = flip_bit(half.first, half.prefix_length - 1)
@@ -95,10 +113,36 @@ fn flip_bit(address: addr.Addr, bit: Int) -> addr.Addr {
     }
   }
 
+  claim addr.shares_prefix(address, bit, result)
+    and not addr.shares_prefix(address, bit + 1, result)
+
   match address {
     :v4(number) => :v4(number ^ (u32(1) << (31 - bit)))
     :v6(high, low) if bit < 64 => :v6(high ^ (u64(1) << (63 - bit)), low)
     :v6(high, low) => :v6(high, low ^ (u64(1) << (127 - bit)))
+  }
+}
+
+pub spec fn is_network(net: Net) -> Bool { addr.is_network_start(net.first, net.prefix_length) }
+
+spec fn is_half(half: Net, whole: Net) -> Bool {
+  is_network(half) and half.prefix_length == whole.prefix_length + 1 and spans(whole, half.first)
+}
+
+spec fn are_halves(a: Net, b: Net, whole: Net) -> Bool {
+  opaque
+  is_network(whole) and is_half(a, whole) and is_half(b, whole) and a != b
+}
+
+spec fn holds(holders: Map<Net, Set<Text>>, name: Text, block: Net) -> Bool {
+  holders.get(block) is some(names) and names.has(name)
+}
+
+spec fn is_joined(holders: Map<Net, Set<Text>>, name: Text, whole: Net) -> Bool {
+  every a: Net, b: Net {
+    if holds(holders, name, a) and holds(holders, name, b) and are_halves(a, b, whole) {
+      holds(holders, name, whole)
+    }
   }
 }
 
@@ -107,12 +151,16 @@ pub spec fn spans(block: Net, address: addr.Addr) -> Bool {
 }
 
 pub spec fn Register.has_address(self, customer: Text, address: addr.Addr) -> Bool {
-  any block, names in @holders { names.has(customer) and spans(block, address) }
+  has_address_in(@holders, customer, address)
+}
+
+spec fn has_address_in(holders: Map<Net, Set<Text>>, customer: Text, address: addr.Addr) -> Bool {
+  any block, names in holders { names.has(customer) and spans(block, address) }
 }
 
 // A customer who holds both halves of a network holds all of it, and may announce it as one prefix.
 fn Register.add_block(edit self, customer: Text, block: Net) {
-  proved require addr.is_network_start(block.first, block.prefix_length), @addresses.has(customer)
+  proved require is_network(block), @addresses.has(customer)
 
   // The customer gains the block's addresses. Joining halves gives nobody any more, and takes none.
   claim every name: Text, address: addr.Addr {
@@ -122,9 +170,55 @@ fn Register.add_block(edit self, customer: Text, block: Net) {
 
   claim identical(@addresses, old @addresses)
 
-  @holders.get_or_insert(block, Set()).add(customer)
-  some((whole, other_half)) = whole_and_other_half(block) else return
-  if @holders.get(other_half) is some(names) and names.has(customer) { @add_block(customer, whole) }
+  var gained = block
+  loop {
+    invariant every held, _ in @holders { is_network(held) }
+    invariant every _, names in @holders {
+      every name in names { @addresses.has(name) }
+    }
+
+    invariant every name: Text, whole: Net {
+      (name == customer and whole == gained) or is_joined(@holders, name, whole)
+    }
+
+    invariant every name: Text, address: addr.Addr {
+      (has_address_in(@holders, name, address) or (name == customer and spans(gained, address)))
+        == ((old self).has_address(name, address) or (name == customer and spans(block, address)))
+    }
+
+    spec before = @holders
+    @holders.get_or_insert(gained, Set()).add(customer)
+    prove every name: Text, held: Net {
+      holds(@holders, name, held)
+        == (holds(before, name, held) or (name == customer and held == gained))
+    }
+
+    prove every name: Text, address: addr.Addr {
+      has_address_in(@holders, name, address)
+        == (has_address_in(before, name, address) or (name == customer and spans(gained, address)))
+    }
+
+    some((whole, other_half)) = whole_and_other_half(gained) else return
+    prove every sibling: Net, parent: Net {
+      if are_halves(gained, sibling, parent) or are_halves(sibling, gained, parent) {
+        parent == whole and sibling == other_half
+      }
+    } by {
+      one_other_half(gained, other_half, whole, sibling, parent)
+    }
+
+    prove every name: Text, parent: Net {
+      is_joined(@holders, name, parent)
+        or (name == customer and parent == whole and holds(@holders, customer, other_half))
+    }
+
+    if not (@holders.get(other_half) is some(names) and names.has(customer)) { return }
+    prove every address: addr.Addr {
+      if spans(whole, address) { has_address_in(@holders, customer, address) }
+    }
+
+    gained = whole
+  }
 }
 
 // What one line of the register says.
@@ -146,7 +240,7 @@ pub fn parse_entry(line: Str) -> Entry {
   }
 
   claim if succeeds {
-    every block in result.blocks { addr.is_network_start(block.first, block.prefix_length) }
+    every block in result.blocks { is_network(block) }
   }
 
   [name_field, address_field, blocks_field] = line.split('|').list()
