@@ -73,24 +73,68 @@ test "a prefix may span adjacent blocks, but only if one customer has all of the
     == []
 }
 
-// One of the 15 networks inside 10.0.0.0/29, as its first host and its length.
-fn small_net(number: u8) -> (Int, Int) {
-  length = 29 + Int(number) % 4
-  hosts = 1 << (32 - length)
-  (Int(number) / 4 % 8 / hosts * hosts, length)
+// A network that's cut into eight cells, each given by its first address. The sites are at the top
+// and the bottom of each family, and where an IPv6 address's two 64-bit halves meet.
+table Site  | length: Int | cells: Str {
+  v4_top    | 0           | "0.0.0.0 32.0.0.0 64.0.0.0 96.0.0.0 128.0.0.0 160.0.0.0 192.0.0.0 224.0.0.0"
+  v4_bottom | 29          | "10.0.0.0 10.0.0.1 10.0.0.2 10.0.0.3 10.0.0.4 10.0.0.5 10.0.0.6 10.0.0.7"
+  v6_top    | 0           | ":: 2000:: 4000:: 6000:: 8000:: a000:: c000:: e000::"
+  v6_middle | 62          | "1:: 1::8000:0:0:0 1:0:0:1:: 1:0:0:1:8000:: 1:0:0:2:: 1:0:0:2:8000:: 1:0:0:3:: 1:0:0:3:8000::"
+  v6_bottom | 125         | ":: ::1 ::2 ::3 ::4 ::5 ::6 ::7"
 }
 
-fn has_host(net: (Int, Int), host: Int) -> Bool { net.0 <= host < net.0 + (1 << (32 - net.1)) }
+// One of the 15 networks that a site's cells make up.
+type Part = Int where 0 <= it < 15
 
-test "a prefix is a customer's exactly if each address in it is registered" (numbers: List<u8>) {
-  blocks = numbers.map(number => small_net(number))
-  register =
-    register_of(["A | a@a.example | {blocks.map(net => "10.0.0.{net.0}/{net.1}").join(" ")}"])
-  for number in 0..32 {
-    prefix = small_net(u8(number))
-    is_inside = [0, 1, 2, 3, 4, 5, 6, 7].all(
-      host => not has_host(prefix, host) or blocks.any(block => has_host(block, host))
+// Parts are numbered by halving: 0 is the whole site, 1 and 2 are its halves, and 7 to 14 its
+// cells.
+table depth(number: Part) -> Int {
+  0     => 0
+  1..=2 => 1
+  3..=6 => 2
+  else  => 3
+}
+
+fn cells_in(number: Part) -> List<Int> {
+  count = 8 >> depth(number)
+  List.filled_by(count, at => (number + 1) * count - 8 + at)
+}
+
+fn Site.prefix(self, number: Part) -> Text {
+  "{@cells.words().list()[cells_in(number)[0]]}/{@length + depth(number)}"
+}
+
+type Name = ann | bo | cy
+
+fn check_owners(site: Site, blocks: [(Name, Part)]) {
+  var register = Register.new()
+  for (name, block) in blocks {
+    register.add_line("{name.name} | {name.name}@a.example | {site.prefix(block)}")
+  }
+
+  for number in 0..15 {
+    expected = Name.all.filter(
+      name => cells_in(number)
+        .all(cell => blocks.any(((holder, block)) => holder == name and cells_in(block).has(cell)))
     )
-    expect register.owners_of("10.0.0.{prefix.0}/{prefix.1}").has("A") == is_inside
+    expect register.owners_of(site.prefix(number)) == expected.map(name => "{name.name}")
+  }
+}
+
+test "a prefix is a customer's exactly if each address in it is registered" (
+  blocks: List<(Name, Part)>,
+) {
+  for site in Site.all { check_owners(site, blocks) }
+}
+
+test "however two customers share out a network, each has just their own part" {
+  for choice in 0..256 {
+    // Multiplying by 3 visits the cells out of order, so that a join can come from either side.
+    blocks = List.filled_by(8, turn => {
+      cell = turn * 3 % 8
+      (if (choice >> cell) % 2 == 0 { Name.ann } else { Name.bo }, Part(7 + cell))
+    })
+
+    for site in Site.all { check_owners(site, blocks) }
   }
 }
