@@ -58,6 +58,13 @@ spec fn Comparison.persists(self, prefix: Net, change: Change) -> Bool {
     and shows(baseline, @second.routes.get(prefix), change, @own_blackholes)
 }
 
+// Whether a change persists on any prefix inside the customer's blocks.
+pub spec fn Comparison.affects(self, register: Register, customer: Text) -> Bool {
+  any prefix: Net, change: Change {
+    register.covers(customer, prefix) and @persists(prefix, change)
+  }
+}
+
 fn Comparison.changes_to(self, prefix: Net) -> Set<Change> {
   claim every change: Change { result.has(change) == @persists(prefix, change) }
 
@@ -91,6 +98,7 @@ pub fn Comparison.digests(self, register: Register) -> Map<Text, Digest> {
 
   // A customer with no changes has no digest, and a prefix with none isn't in one.
   claim has_no_blanks(result)
+  claim every customer: Text { result.has(customer) == @affects(register, customer) }
 
   var digests = Map<Text, Digest>()
 
@@ -107,6 +115,11 @@ pub fn Comparison.digests(self, register: Register) -> Map<Text, Digest> {
     if not changes.is_empty() {
       add_to_each(edit digests, register.owners(prefix), prefix, changes)
     }
+  }
+
+  prove every customer, _ in digests { @affects(register, customer) } by {
+    prefix = digests[customer].changes.keys()[0]
+    prove lists(digests, customer, prefix, digests[customer].changes[prefix].keys()[0])
   }
 
   digests

@@ -2,21 +2,74 @@
 import smtp
 import ./change { Change }
 import ./community { Community }
-import ./digest { Digest }
+import ./digest { Comparison, Digest }
 import ./register { Register }
 
 pub data Letter { customer: Text, address: smtp.Address, subject: Text, body: Text }
 
+// Whether this run should mail the customer. An empty `only` leaves nobody out.
+pub spec fn is_due(
+  register: Register,
+  comparison: Comparison,
+  only: [Text],
+  customer: Text,
+) -> Bool {
+  (only.is_empty() or only.has(customer)) and comparison.affects(register, customer)
+}
+
+pub spec fn has_one_each(letters: [Letter]) -> Bool {
+  every later in 0..letters.size, earlier in 0..later {
+    letters[earlier].customer != letters[later].customer
+  }
+}
+
 // Returns the letters in the register's order.
-pub fn compose_all(register: Register, digests: Map<Text, Digest>) -> List<Letter> {
-  // A letter goes only to a customer who has a digest, at their own address.
-  claim every letter in result {
-    digests.has(letter.customer) and register.addresses.get(letter.customer) == letter.address
+pub fn compose_all(register: Register, comparison: Comparison, only: [Text]) -> List<Letter> {
+  // Each customer who is due a letter has one, and nobody else does.
+  claim every letter in result { is_due(register, comparison, only, letter.customer) }
+  claim every customer: Text {
+    if is_due(register, comparison, only, customer) {
+      any letter in result { letter.customer == customer }
+    }
   }
 
-  register.addresses.filter_map(
-    (customer, address) => compose(customer, address, try digests.get(customer))
-  )
+  claim has_one_each(result)
+
+  // Nobody's letter has someone else's address or changes.
+  claim every letter in result { register.addresses.get(letter.customer) == letter.address }
+  claim every letter in result {
+    identical(
+      letter,
+      compose(letter.customer, letter.address, comparison.digests(register)[letter.customer]),
+    )
+  }
+
+  digests = comparison.digests(register)
+  var letters = List<Letter>()
+  for customer, address in register.addresses {
+    invariant every letter in letters { not _rest.has(letter.customer) }
+    invariant has_one_each(letters)
+    invariant every letter in letters {
+      is_due(register, comparison, only, letter.customer)
+        and digests.has(letter.customer)
+        and register.addresses.get(letter.customer) == letter.address
+    }
+
+    invariant every letter in letters {
+      identical(letter, compose(letter.customer, letter.address, digests[letter.customer]))
+    }
+
+    invariant every name: Text {
+      if is_due(register, comparison, only, name) and not _rest.has(name) {
+        any letter in letters { letter.customer == name }
+      }
+    }
+
+    if not only.is_empty() and not only.has(customer) { continue }
+    if digests.get(customer) is some(digest) { letters.push(compose(customer, address, digest)) }
+  }
+
+  letters
 }
 
 fn compose(customer: Str, address: smtp.Address, digest: Digest) -> Letter {

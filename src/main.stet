@@ -63,8 +63,7 @@ fn prepare_letters(options: Options) -> List<Letter> {
     own_blackholes: options.blackhole,
   }
 
-  var letters = letter.compose_all(register, comparison.digests(register))
-  if not options.only.is_empty() { letters.retain(mail => options.only.has(mail.customer)) }
+  letters = letter.compose_all(register, comparison, options.only)
   if letters.is_empty() { Log.line("route-digest: no changes to report") }
   letters
 }
