@@ -5,9 +5,10 @@ import settings
 import smtp
 import tls { Tls }
 import ./community { Community }
-import ./digest { Comparison }
+import ./digest { Comparison, Dump }
 import ./input { BadInput }
 import ./letter { Letter }
+import ./register { Register }
 import ./relay { Login, Outcome, Relay, Security }
 
 // Tells each customer how the routes for their prefixes have changed. A change counts only if both
@@ -46,7 +47,42 @@ const exit_not_all_sent: u8 = 1
 const exit_bad_input: u8 = 2
 const exit_output_lost: u8 = 3
 
+// Whether this dump is what reading that file gave.
+spec fn was_read(file: cli.File, register: Register, dump: Dump) -> Bool {
+  any input.read_dump(path, used) returned read {
+    path == file.path() and identical(used, register) and identical(read, dump)
+  }
+}
+
+fn read_comparison(options: Options, register: Register) -> Comparison {
+  // No dump stands in for another.
+  claim if succeeds {
+    was_read(options.baseline, register, result.baseline)
+      and was_read(options.first, register, result.first)
+      and was_read(options.second, register, result.second)
+      and result.own_blackholes == options.blackhole
+  }
+
+  Comparison {
+    baseline: input.read_dump(options.baseline.path(), register),
+    first: input.read_dump(options.first.path(), register),
+    second: input.read_dump(options.second.path(), register),
+    own_blackholes: options.blackhole,
+  }
+}
+
 fn prepare_letters(options: Options) -> List<Letter> {
+  // The letters are those for the files that the options name, with none added or left out.
+  claim if succeeds {
+    any input.read_register(path) returned register {
+      path == options.register.path() and any read_comparison(given, used) returned comparison {
+        identical(given, options)
+          and identical(used, register)
+          and identical(result, letter.compose_all(register, comparison, options.only))
+      }
+    }
+  }
+
   input.require_different(options.baseline.path(), options.first.path())
   input.require_different(options.baseline.path(), options.second.path())
   input.require_different(options.first.path(), options.second.path())
@@ -56,14 +92,7 @@ fn prepare_letters(options: Options) -> List<Letter> {
     fail BadInput { message: "--only names {unknown}, who isn't in the register" }
   }
 
-  comparison = Comparison {
-    baseline: input.read_dump(options.baseline.path(), register),
-    first: input.read_dump(options.first.path(), register),
-    second: input.read_dump(options.second.path(), register),
-    own_blackholes: options.blackhole,
-  }
-
-  letters = letter.compose_all(register, comparison, options.only)
+  letters = letter.compose_all(register, read_comparison(options, register), options.only)
   if letters.is_empty() { Log.line("route-digest: no changes to report") }
   letters
 }
@@ -110,8 +139,24 @@ fn read_login(user: Str) -> Login {
 
 // Prints each outcome before it starts the next mail, so that a run that's killed leaves a record.
 fn send_all(relay: Relay, letters: [Letter]) -> u8 {
+  // Each letter is tried, unless the relay turns out to be unusable or an outcome can't be printed.
+  claim Relay.send.calls.size == letters.size
+    or Relay.send returned :relay_unusable(_)
+    or io.write_stdout failed _
+
+  // Nothing is tried after either of those.
+  claim before Relay.send(_, _) {
+    Relay.send never returned :relay_unusable(_) and io.write_stdout never failed
+  }
+
   var exit_code: u8 = 0, is_relay_usable = true
-  for mail in letters {
+  for at, mail in letters {
+    invariant if is_relay_usable {
+      Relay.send.calls.size == at
+    } else {
+      Relay.send returned :relay_unusable(_)
+    }
+
     outcome = if is_relay_usable { relay.send(mail) } else { Outcome.not_sent("not tried") }
     if outcome is :relay_unusable(_) { is_relay_usable = false }
     if outcome is not :sent { exit_code = exit_not_all_sent }
@@ -132,16 +177,32 @@ fn send_all(relay: Relay, letters: [Letter]) -> u8 {
 }
 
 fn run(options: Options) -> u8 {
-  // Nothing is sent in a preview, or until all of the input has been read and found good.
+  // Nothing is sent in a preview.
   claim if options.command is :preview { Relay.send never called }
-  claim before Relay.send(_, _) { prepare_letters returned _ }
-  claim never uses network except [Relay.send, load_trust]
+
+  // Once its input has been found good, `send` hands on all of the letters.
+  claim if succeeds and options.command is :send(_) {
+    any prepare_letters(given) returned prepared {
+      identical(given, options) and any send_all(_, letters) returned code {
+        identical(letters, prepared) and code == result
+      }
+    }
+  }
 
   match options.command {
     :preview => preview(prepare_letters(options))
     :send(sending) => send_all(configure_relay(sending), prepare_letters(options))
   }
 }
+
+// Nothing is sent until all of the input has been read and found good. Then the relay is given only
+// the letters that were prepared, in order, and none of them twice.
+claim before Relay.send(_, mail) {
+  last prepare_letters returned letters
+    and identical(letters.get(Relay.send.calls.size), some(mail))
+}
+
+claim never uses network except [Relay.send, load_trust]
 
 fn main() -> u8 {
   options = cli.read<Options>("route-digest") catch e { return cli.report(e) }

@@ -33,7 +33,28 @@ pub type Outcome =
 // How far a send has got. A failure after `body_sent` may come after the relay took the mail.
 type Session { client: smtp.Client, body_sent: Bool = false }
 
+spec fn carries(mail: smtp.Mail, letter: Letter) -> Bool {
+  mail.to.size == 1
+    and mail.to[0].address == letter.address
+    and mail.cc.is_empty()
+    and mail.bcc.is_empty()
+    and mail.subject == letter.subject
+    and mail.text == letter.body
+}
+
 pub fn Relay.send(self, letter: Letter) -> Outcome {
+  // The envelope and the headers name this letter's address, and no other.
+  claim before smtp.Client.new(_, _, to, _) { to == [letter.address] }
+  claim before smtp.Mail.write(mail, _, _, _) { carries(mail, letter) }
+
+  // The relay is given that mail, at most once.
+  claim before smtp.Client.write_data(client, data, _) {
+    client.envelope_to() == [letter.address]
+      and any smtp.Mail.write(_, _, _, message) returned _ { data == message }
+  }
+
+  claim smtp.Client.write_data.calls.size <= 1
+
   message = write_message(@sender, letter)
   options = smtp.Options {
     start_tls: if @security is :starttls { :required } else { :never },
@@ -79,11 +100,24 @@ fn write_message(sender: smtp.Address, letter: Letter) -> Text {
 
 // Returns only if the relay accepted the message.
 fn Session.run(edit self, relay: Relay, message: Str) {
+  proved require not @body_sent
+  claim before smtp.Client.write_data(client, data, _) {
+    client.envelope_to() == (old @client).envelope_to() and data == message
+  }
+
+  claim smtp.Client.write_data.calls.size <= 1
+
   connection = net.connect(relay.peer.host, relay.peer.port)
   if relay.security is :implicit { secure(connection, relay) }
 
   var step = smtp.Step.need_input, out = List<u8>()
   loop {
+    invariant @client.envelope_to() == (old @client).envelope_to()
+    invariant smtp.Client.write_data.calls.size == if @body_sent { 1 } else { 0 }
+
+    // Only the last reply is due after the body, so the client can't ask for the body again.
+    invariant if @body_sent { @client.replies_left() <= 1 }
+
     step = match step {
       :need_input => {
         connection.add(out)
