@@ -137,6 +137,19 @@ fn read_login(user: Str) -> Login {
   Login { user, password }
 }
 
+spec fn verdict(outcome: Outcome) -> Str {
+  match outcome {
+    :sent => "sent"
+    :maybe_sent(_) => "maybe sent"
+    :not_sent(_) | :relay_unusable(_) => "not sent"
+  }
+}
+
+// Whether the line starts by saying this of the letter.
+spec fn says(line: [u8], words: Str, mail: Letter) -> Bool {
+  "{words}: {mail.customer} <{mail.address.as_str()}>".bytes.is_prefix_of(line)
+}
+
 // Prints each outcome before it starts the next mail, so that a run that's killed leaves a record.
 fn send_all(relay: Relay, letters: [Letter]) -> u8 {
   // Each letter is tried, unless the relay turns out to be unusable or an outcome can't be printed.
@@ -148,6 +161,25 @@ fn send_all(relay: Relay, letters: [Letter]) -> u8 {
   claim before Relay.send(_, _) {
     Relay.send never returned :relay_unusable(_) and io.write_stdout never failed
   }
+
+  // Each letter gets a line, which says what happened to it. One that wasn't tried is `not sent`.
+  claim io.write_stdout.calls.size == letters.size or io.write_stdout failed _
+  claim before io.write_stdout(line) {
+    at = io.write_stdout.calls.size
+    at < letters.size
+      and if Relay.send.calls.size > at {
+        last Relay.send(_, mail) returned outcome
+          and identical(mail, letters[at])
+          and says(line, verdict(outcome), mail)
+      } else {
+        says(line, "not sent", letters[at])
+      }
+  }
+
+  // The exit code is 0 exactly if every letter was sent, and the engineer was told so.
+  claim (result == 0)
+    == (io.write_stdout never failed
+      and every Relay.send(_, _) returned outcome { outcome is :sent })
 
   var exit_code: u8 = 0, is_relay_usable = true
   for at, mail in letters {

@@ -42,6 +42,11 @@ spec fn carries(mail: smtp.Mail, letter: Letter) -> Bool {
     and mail.text == letter.body
 }
 
+// Whether the relay's last word was a refusal. Any code below 400 may mean that it took the mail.
+spec fn was_refused() -> Bool {
+  last smtp.Client.read(client, _, _) returned :failed(:refused) and client.code >= 400
+}
+
 pub fn Relay.send(self, letter: Letter) -> Outcome {
   // The envelope and the headers name this letter's address, and no other.
   claim before smtp.Client.new(_, _, to, _) { to == [letter.address] }
@@ -54,6 +59,14 @@ pub fn Relay.send(self, letter: Letter) -> Outcome {
   }
 
   claim smtp.Client.write_data.calls.size <= 1
+
+  // It's `sent` exactly if the relay accepted it, which the SMTP client takes from a reply of 250
+  // to 252.
+  claim (result is :sent) == (smtp.Client.read returned :sent)
+
+  // It's in doubt exactly if the relay was given it, and then neither accepted nor refused it.
+  claim (result is :maybe_sent(_))
+    == (smtp.Client.write_data called and result is not :sent and not was_refused())
 
   message = write_message(@sender, letter)
   options = smtp.Options {
@@ -106,48 +119,74 @@ fn Session.run(edit self, relay: Relay, message: Str) {
   }
 
   claim smtp.Client.write_data.calls.size <= 1
+  claim @body_sent == (smtp.Client.write_data called)
+  claim succeeds == (smtp.Client.read returned :sent)
+  claim if succeeds { @body_sent }
+  claim if @body_sent {
+    was_refused() == (fails smtp.Failure.refused and @client.code >= 400)
+  }
 
   connection = net.connect(relay.peer.host, relay.peer.port)
   if relay.security is :implicit { secure(connection, relay) }
 
-  var step = smtp.Step.need_input, out = List<u8>()
+  var out = List<u8>()
+  send_envelope(edit @client, connection, relay, edit out)
+  if not @client.write_data(message, edit out) { panic("the client asked for the body") }
+  @body_sent = true
+
+  var step = @client.end_data(edit out)
+  while step is :need_input {
+    invariant (step is :sent) == (smtp.Client.read returned :sent)
+    invariant was_refused() == (step is :failed(:refused) and @client.code >= 400)
+
+    step = exchange(edit @client, connection, edit out, last_reply_timeout)
+  }
+
+  match step {
+    // This is only QUIT. The relay has the mail either way.
+    :sent => connection.add(out) catch _ {}
+    :failed(failure) => fail failure
+    else => panic("the reply to the message is the last, and it's about one recipient")
+  }
+}
+
+// Greets the relay, logs in and names the recipient. Returns once the relay is ready for the body.
+fn send_envelope(edit client: smtp.Client, connection: net.Conn, relay: Relay, edit out: List<u8>) {
+  claim client.envelope_to() == (old client).envelope_to()
+  claim if succeeds { smtp.Client.read never returned :sent and not was_refused() }
+  claim if fails { smtp.Client.read never returned :sent }
+
+  var step = smtp.Step.need_input
   loop {
-    invariant @client.envelope_to() == (old @client).envelope_to()
-    invariant smtp.Client.write_data.calls.size == if @body_sent { 1 } else { 0 }
-
-    // Only the last reply is due after the body, so the client can't ask for the body again.
-    invariant if @body_sent { @client.replies_left() <= 1 }
-
     step = match step {
-      :need_input => {
-        connection.add(out)
-        out.clear()
-        timeout = if @body_sent { last_reply_timeout } else { reply_timeout }
-        reply = tasks.limit_waits(timeout, () => connection.next())
-          else fail error.other("the relay closed the connection")
-        @client.read(reply, edit out)
-      }
+      :need_input => exchange(edit client, connection, edit out, reply_timeout)
       :start_tls => {
         secure(connection, relay)
-        @client.confirm_tls(edit out)
+        client.confirm_tls(edit out)
       }
       :sign_in => {
         login = relay.login else panic("the client signs in only if there's a login")
-        @client.sign_in(login.user, login.password.expose(), edit out)
+        client.sign_in(login.user, login.password.expose(), edit out)
       }
-      :send_body => {
-        if not @client.write_data(message, edit out) { panic("the client asked for the body") }
-        @body_sent = true
-        @client.end_data(edit out)
-      }
-      :sent => {
-        connection.add(out) catch _ {}  // This is only QUIT. The relay has the mail either way.
-        return
-      }
-      :partly_sent => panic("a mail has one recipient")
+      :send_body => return
+      :sent | :partly_sent => panic("the relay hasn't been given the message yet")
       :failed(failure) => fail failure
     }
   }
+}
+
+// Sends what the client has written, and gives it the next bytes from the relay.
+fn exchange(
+  edit client: smtp.Client,
+  connection: net.Conn,
+  edit out: List<u8>,
+  timeout: Duration,
+) -> smtp.Step {
+  connection.add(out)
+  out.clear()
+  reply = tasks.limit_waits(timeout, () => connection.next())
+    else fail error.other("the relay closed the connection")
+  client.read(reply, edit out)
 }
 
 fn secure(connection: net.Conn, relay: Relay) {
