@@ -53,9 +53,9 @@ class Relay:
             if command.startswith("EHLO") and self.tls:
                 self.answer(connection, command, "250-relay.example\r\n250-STARTTLS\r\n250 AUTH PLAIN")
             elif command == "STARTTLS":
-                self.answer(connection, command, "220 go on")
-                connection = certificate.wrap_socket(connection, server_side=True)
-                lines = connection.makefile("rb")
+                if self.answer(connection, command, "220 go on"):
+                    connection = certificate.wrap_socket(connection, server_side=True)
+                    lines = connection.makefile("rb")
             elif command.startswith("AUTH PLAIN"):
                 assert isinstance(connection, ssl.SSLSocket)
                 self.logins.append(base64.b64decode(command.split()[2]))
@@ -118,11 +118,19 @@ for command, reply, outcome in [
     expect(relay.send("--tls", "off"), (1, ["sent", outcome, "sent"]))
     assert "\x1b" not in relay.run.stdout
 
+# A refusal of MAIL or DATA is about that mail alone, so each is tried, and none gets through.
+for command in ["MAIL", "DATA"]:
+    for reply in ["451 try later", "554 no", None]:
+        relay = Relay({command: reply})
+        expect(relay.send("--tls", "off"), (1, ["not sent"] * 3))
+        expect((relay.connections, relay.mails), (3, {}))
+
 # A hang-up after the relay has accepted the mail is no failure.
 expect(Relay({"QUIT": None}).send("--tls", "off"), (0, ["sent"] * 3))
 
 # A relay that turns us away is tried once. So is one without TLS, unless that was asked for.
-for relay, options in [(Relay({"GREETING": "554 go away"}), ["--tls", "off"]), (Relay(), [])]:
+for relay, options in [(Relay({"GREETING": "554 go away"}), ["--tls", "off"]), (Relay(), []),
+                       (Relay({"STARTTLS": "454 not now"}, tls="starttls"), [])]:
     expect(relay.send(*options), (1, ["not sent"] * 3))
     expect((relay.connections, relay.mails), (1, {}))
 
