@@ -1,15 +1,23 @@
 #!/usr/bin/env python3
-"""Previews random dumps the size of the Internet's routing table, and compares the whole output
-with a plain model of the spec."""
+"""Compares the mails with a plain model of the spec: a preview of random dumps the size of the
+Internet's routing table, and then what's previewed and delivered for a part of it."""
+import collections
+import itertools
 import os
 import random
 import socket
 import subprocess
 
-CUSTOMERS = 2_000  # Customer n has the IPv4 /16 and the IPv6 /32 with that number.
+from smtp_server import Relay, expect
+
+CUSTOMERS = 2_000  # Customer n has the IPv4 and IPv6 networks with that number, or most of them.
+TENANTS = 200  # Each has random blocks, which may be inside other customers'.
 NETWORKS = 2_100
-PREFIXES_PER_NETWORK = 256  # in each family
+SUBNETS = 256  # A network is an IPv4 /16 of /24s, or an IPv6 /40 of /48s.
+HOPS = ["64496", "64496", "64497", "64497", "{64496}", "{64496,64497}"]
 BLACKHOLES = {"65535:666", "64500:0:666"}
+FILES = ["register", "baseline", "first", "second"]
+OWN_BLACKHOLE = ["--blackhole", "64500:0:666"]
 COMMUNITIES = ["9:1", "64500:100", "65535:666", "64500:0:666", "64500:1:2", "4294967295:1:2"]
 INTRODUCTION = """The routes that we carry for your prefixes have changed since our last
 report. Each change below was seen in both of our latest route dumps.
@@ -25,15 +33,22 @@ def ipv6(network, subnet):
     return socket.inet_ntop(socket.AF_INET6, socket.inet_pton(socket.AF_INET6, f"2a00:{network:x}:{subnet:x}::"))
 
 
+def prefix_text(family, network, first, size):
+    """Returns the prefix that has `size` of a network's subnets, starting at `first`."""
+    return f"{family(network, first)}/{(24 if family is ipv4 else 48) + 1 - size.bit_length()}"
+
+
 def random_route():
     """Returns a path and its communities, or None for a prefix that a dump lacks."""
     if random.random() < 0.1:
         return None
-    return (random.choices(["64496", "64497"], k=random.randrange(5)),
+    return (random.choices(HOPS, k=random.randrange(5)),
             random.sample(COMMUNITIES, random.randrange(4)))
 
 
 def prepends(path):
+    if path and path[-1].startswith("{"):
+        return 0
     count = 0
     while count + 1 < len(path) and path[-2 - count] == path[-1]:
         count += 1
@@ -63,36 +78,92 @@ histories += [[random_route() for _ in range(3)] for _ in range(5_000)]
 changes = ["".join(expected_lines(*history)) for history in histories]
 fields = [[route and f"{' '.join(route[0])} | {' '.join(route[1])}" for route in history] for history in histories]
 
-dumps, register, expected = [[], [], []], [], []
-for network in range(NETWORKS):
-    entries = []
-    for address, length in [(ipv4, 24), (ipv6, 48)]:
-        for subnet in range(PREFIXES_PER_NETWORK):
-            prefix = f"{address(network, subnet)}/{length}"
-            history = random.randrange(len(histories)) if network % 3 and random.random() < 0.2 else 0
-            for dump, route in zip(dumps, fields[history]):
-                if route:
-                    dump.append(f"{prefix} | {route}\n")
-            if changes[history]:
-                entries.append(f"\n{prefix}\n{changes[history]}")
+register, mailboxes = [], {}
+holders = collections.defaultdict(set)  # the customers who have registered each subnet
 
-    if network >= CUSTOMERS:
-        continue
-    name, mailbox = f"Customer {network}", f"noc@c{network}.example"
-    register.append(f"{name} | {mailbox} | {ipv4(network, 0)}/16 {ipv6(network, 0)}/32\n")
-    if entries:
-        blackholed = sum("blackholed" in entry for entry in entries)
-        subject = f"{len(entries)} prefixes" + (f", {blackholed} newly blackholed" if blackholed else "")
-        expected.append(f"To: {name} <{mailbox}>\nSubject: Route changes for {name}: {subject}\n\n"
-                        f"Hello {name},\n\n{INTRODUCTION}{''.join(entries)}\n")
 
-random.shuffle(dumps[1])
-command = [os.environ["PROGRAM"], "preview", "--blackhole", "64500:0:666"]
-for name, lines in zip(["register", "baseline", "first", "second"], [register, *dumps]):
-    with open(name, "w") as file:
-        file.writelines(lines)
-    command += [f"--{name}", name]
+def add_line(name, mailbox, blocks):
+    mailboxes[name] = mailbox
+    register.append(f"{name} | {mailbox} | {' '.join(prefix_text(*block) for block in blocks)}\n")
+    for family, network, first, size in blocks:
+        for subnet in range(first, first + size):
+            holders[family, network, subnet].add(name)
 
-actual = subprocess.run(command, check=True, capture_output=True, text=True).stdout
-for got, wanted in zip(actual.splitlines(), "".join(expected).splitlines(), strict=True):
-    assert got == wanted, f"expected {wanted!r}, but got {got!r}"
+
+# A customer's network comes whole, in pieces on several lines, or with a quarter missing.
+for network in range(CUSTOMERS):
+    for piece in random.choice([[(0, 256)], [(0, 256)], [(192, 64), (0, 128), (128, 64)], [(0, 128), (192, 64)]]):
+        add_line(f"Customer {network}", f"noc@c{network}.example", [(family, network, *piece) for family in [ipv4, ipv6]])
+
+# Tenants crowd into the last networks, some of which are nobody else's. Each pair shares an address.
+for tenant in range(TENANTS):
+    network = random.randrange(CUSTOMERS - 20, CUSTOMERS + 20)
+    add_line(f"Tenant {tenant}", f"noc@t{tenant // 2}.example",
+             [(random.choice([ipv4, ipv6]), network, random.randrange(0, SUBNETS, size), size)
+              for size in random.choices([1, 16, 64, 64, 128], k=random.randrange(7))])
+
+# A dump has each subnet, and some of the prefixes that span several. These are in a mail's order.
+announced = [(first, size) for first in range(SUBNETS) for size in [256, 128, 64, 1] if first % size == 0]
+
+
+def write_files(networks):
+    """Writes the register, and dumps of these networks. Returns the mails that they should give."""
+    dumps, entries = [[], [], []], {name: [] for name in mailboxes}
+    for family, network, (first, size) in itertools.product([ipv4, ipv6], networks, announced):
+        prefix = prefix_text(family, network, first, size)
+        is_busy = network % 3 and (size > 1 or random.random() < 0.2)
+        history = random.randrange(len(histories)) if is_busy else 0
+        for dump, route in zip(dumps, fields[history]):
+            if route:
+                dump.append(f"{prefix} | {route}\n")
+        if changes[history]:
+            subnets = range(first, first + size)
+            for name in set.intersection(*(holders[family, network, subnet] for subnet in subnets)):
+                entries[name].append(f"\n{prefix}\n{changes[history]}")
+
+    random.shuffle(dumps[1])
+    for name, lines in zip(FILES, [register, *dumps]):
+        with open(name, "w") as file:
+            file.writelines(lines)
+    return {name: expected_mail(name, own) for name, own in entries.items() if own}
+
+
+def expected_mail(name, entries):
+    """Returns its address, its To and Subject headers, and its body."""
+    subject = f"Route changes for {name}: {len(entries)} {'prefix' if len(entries) == 1 else 'prefixes'}"
+    if blackholed := sum("blackholed" in entry for entry in entries):
+        subject += f", {blackholed} newly blackholed"
+    return mailboxes[name], f"{name} <{mailboxes[name]}>", subject, f"Hello {name},\n\n{INTRODUCTION}{''.join(entries)}"
+
+
+def expect_each(actual, expected):
+    assert expected
+    for got, wanted in zip(actual, expected, strict=True):
+        expect(got, wanted)
+
+
+def check_preview(mails, options):
+    files = [word for name in FILES for word in [f"--{name}", name]]
+    run = subprocess.run([os.environ["PROGRAM"], "preview", *files, *options], check=True, capture_output=True, text=True)
+    expected = "".join(f"To: {to}\nSubject: {subject}\n\n{body}\n" for _, to, subject, body in mails)
+    expect_each(run.stdout.splitlines(), expected.splitlines())
+
+
+def check_send(mails, options):
+    relay = Relay()
+    expect(relay.send("--tls", "off", *options)[0], 0)
+    expect_each(relay.run.stdout.splitlines(), [f"sent: {to}" for _, to, _, _ in mails])
+    expect_each([(recipient, mail["To"], mail["Subject"], mail.get_content().replace("\r\n", "\n"))
+                 for recipient, mail in relay.mails], mails)
+
+
+check_preview(write_files(range(NETWORKS)).values(), OWN_BLACKHOLE)
+
+# The rest use a tenth of the table, which has all of the tenants. --only is given names out of order,
+# a repeated one, and many that have no changes.
+mails = write_files(range(NETWORKS - 210, NETWORKS))
+for only in [[], random.sample(list(mailboxes), 700) + [next(iter(mails))] * 2]:
+    options = OWN_BLACKHOLE + [word for name in only for word in ["--only", name]]
+    wanted = [mail for name, mail in mails.items() if not only or name in only]
+    check_preview(wanted, options)
+    check_send(wanted, options)
