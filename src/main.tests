@@ -10,7 +10,8 @@ const first_file: [u8] = embed "../example/first.txt"
 const second_file: [u8] = embed "../example/second.txt"
 const inputs = "--register register --baseline baseline --first first --second second"
 
-const killed = 137  // The exit code of a run that a simulated crash or power loss ended.
+// The exit codes of a run that the simulation ended, with SIGKILL or SIGTERM.
+const killed = [137, 143]
 
 const introduction = """
   The routes that we carry for your prefixes have changed since our last
@@ -127,7 +128,7 @@ test "whichever read or write fails, a preview is complete or says that it faile
     match result.exit_code {
       2 => expect result.stdout == ""
       3 => expect whole.stdout.starts_with(result.stdout) and result.stderr.contains("incomplete")
-      code if code == killed => expect whole.stdout.starts_with(result.stdout)
+      code if killed.has(code) => expect whole.stdout.starts_with(result.stdout)
       else => expect result == whole
     }
   })
@@ -215,5 +216,38 @@ test "--only mails just the named customers, and only if they have changes" with
     expect run_command("{send} --only 'Birch Net' --only 'Cedar Labs'")
       == CommandResult { stdout: "sent: Birch Net <peering@birch.example>\n" }
     expect since.outgoing_calls("MAIL").size == 1
+  })
+}
+
+const customers = [("Acme Corp", "noc@acme.example"), ("Birch Net", "peering@birch.example")]
+
+fn bodies_sent(since: scenarios.Checkpoint, address: Str) -> List<Text> {
+  since.outgoing_calls("MAIL {address}").map(mail => mail.body)
+}
+
+test "whatever fails, a customer gets their whole mail or none, as the output says" with scenarios {
+  send = send_command()
+  with_example(() => {
+    good_run = checkpoint()
+    expect run_command(send).exit_code == 0
+    whole_mails = customers.map(((_, address)) => bodies_sent(good_run, address))
+
+    since = checkpoint()
+    result = simulate(() => run_command(send))
+    for at, (name, address) in customers {
+      got = bodies_sent(since, address)
+      line = result.stdout.lines().first_where(line => line.contains(": {name} <{address}>"))
+      match (line else "").cut(':').0 {
+        "sent" => expect got == whole_mails[at]
+        "not sent" => expect got.is_empty() and result.exit_code != 0
+        "maybe sent" => expect (got.is_empty() or got == whole_mails[at]) and result.exit_code != 0
+        else => {
+          // Only the mail after the last line can have gone without a record.
+          is_next = at == result.stdout.lines().size and result.exit_code != 2
+          expect got.is_empty() or (is_next and got == whole_mails[at])
+          expect result.exit_code == 2 or result.exit_code == 3 or killed.has(result.exit_code)
+        }
+      }
+    }
   })
 }
