@@ -50,7 +50,21 @@ fn parse_hop(word: Str) -> Hop? {
   :set(members)
 }
 
+spec fn names(words: [[u8]], community: Community) -> Bool {
+  any word in words { Community.read(word) == community }
+}
+
 pub fn parse_line(line: Str) -> (addr.Net, Route) {
+  // The prefix is the first field, and the communities are exactly the words of the third.
+  claim if succeeds {
+    fields = line.parts('|')
+    fields.size == 3
+      and addr.parse_net(fields[0].trim()) == result.0
+      and every community: Community {
+        result.1.communities.has(community) == names(fields[2].word_list(), community)
+      }
+  }
+
   [prefix_field, path_field, communities_field] = line.split('|').list()
     else fail BadLine { reason: "expected PREFIX | PATH | COMMUNITIES" }
 
@@ -63,6 +77,11 @@ pub fn parse_line(line: Str) -> (addr.Net, Route) {
 
   var communities = Set<Community>()
   for word in communities_field.words() {
+    invariant every community: Community {
+      (communities.has(community) or names(_rest.remaining(), community))
+        == names(communities_field.word_list(), community)
+    }
+
     communities.add(Community.read(word) else fail BadLine { reason: "{word} isn't a community" })
   }
 

@@ -35,3 +35,30 @@ test "a malformed line is refused" {
   )
   expect parse_line(line) fails BadLine { .. }
 }
+
+// With so few AS numbers, a drawn path often repeats one.
+table Word        | text: Str {
+  first_as        | "64496"
+  second_as       | "4294967295"
+  set_of_first_as | `{64496}`
+  larger_set      | `{4294967295,64496}`
+}
+
+test "a line reads back as it's written" (
+  address: addr.Addr,
+  length: u8,
+  path: List<Word>,
+  communities: List<Community>,
+) {
+  prefix = addr.Net.new(address, Int(length) % if address is :v4(_) { 33 } else { 129 })
+    else panic("that length fits")
+  repeats = if path.last() is some(:first_as | :second_as) {
+    path.chunks_by(word => word).last()?.size else panic("the path isn't empty")
+  } else {
+    1
+  }
+
+  path_text = path.map(word => word.text).join(" ")
+  expect parse_line("{prefix} | {path_text} | {communities.map(one => "{one}").join(" ")}")
+    == (prefix, Route { prepends: repeats - 1, communities: Set.of(communities) })
+}
