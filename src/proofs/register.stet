@@ -19,12 +19,6 @@ spec fn width(address: addr.Addr) -> Int {
   if address is :v4(_) { 32 } else { 128 }
 }
 
-proof fn spans_its_first(net: Net) {
-  require is_network(net)
-
-  claim spans(net, net.first)
-}
-
 // Two networks that have an address in common are the same, or the longer is inside the shorter.
 proof fn nested(outer: Net, inner: Net, common: addr.Addr) {
   require is_network(outer), is_network(inner), spans(outer, common), spans(inner, common)
@@ -94,7 +88,7 @@ proof fn covered_if_all_held(register: Register, customer: Text, prefix: Net) {
     covered_if_all_held(register, customer, low)
     covered_if_all_held(register, customer, high)
     held_or_whole_covered(register, customer, low, prefix)
-    held_or_whole_covered(register, customer, high, prefix)
+    held_or_whole_covered(register, customer, high, prefix)  // The halves are argued alike.
     prove is_joined(register.holders, customer, prefix)
   }
 }
@@ -104,7 +98,6 @@ proof fn held_or_whole_covered(register: Register, customer: Text, half: Net, wh
 
   claim holds(register.holders, customer, half) or register.covers(customer, whole)
 
-  spans_its_first(half)
   prove every block, _ in register.holders {
     if block.contains_net(half) { block == half or block.contains_net(whole) }
   } by {
