@@ -25,4 +25,5 @@
 - A customer has one mail address, which is ASCII. Customers who share one each get their own mail.
 - The same file can't be given for two of the dumps. A dump with no customer's route is accepted, with a warning.
 - Mails go out in the register's order. In each, prefixes and communities are in numeric order.
-- Trouble with one mail doesn't stop the rest, and nothing is retried. If the relay can't be reached, or refuses the session or the login, the rest aren't tried. Sending also stops if an outcome can't be printed.
+- Only a reply of 250 to 252 to the message accepts it, and only a whole 4xx or 5xx reply refuses it. Anything else leaves it in doubt.
+- Trouble with one mail, such as a refusal of MAIL, RCPT or DATA, doesn't stop the rest, and nothing is retried. If the relay can't be reached, or refuses the session or the login, the rest aren't tried. Sending also stops if an outcome can't be printed.

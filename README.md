@@ -45,16 +45,33 @@ Three dumps of a million customers' routes each take about 4 seconds and 500 MB.
 
 ## What's proved
 
-For the routes and blocks as they were read:
-- A customer's digest lists exactly the changes that both later dumps show, on prefixes inside that customer's blocks. A customer with no such change has no digest.
-- A route that's the same as the baseline's in either later dump has no change reported.
-- Adding a block, and joining it to adjacent ones, gives nobody an IP address that they didn't register.
-- A prepend count is the number of times that the origin repeats at the end of the path, after its first appearance.
-- A mail is composed only for a customer who has a digest, and is given that customer's registered address.
+**Reading a line.** These start from the lines that are picked out of a file.
+- A line that can't be parsed is never passed over. A line that can is refused only if it gives a customer a second mail address, or a customer's prefix a different route.
+- A customer has exactly the IP addresses in the blocks on their own lines, and the mail address on those lines.
+- A prefix is a customer's exactly if they registered every address in it, however those were cut into blocks.
+- A dump holds the route of each line that's about a customer's prefix, and no other route. No later line alters one.
+- A route has exactly its line's communities. Its prepends are counted as the times that the origin repeats at the end of the path, after its first appearance. Reading the path, and reading one community, are only tested.
+
+**Choosing the mails.**
+- The register and each of the three dumps come from the file that's named for it.
+- A customer's digest lists exactly the changes that both later dumps show, on that customer's prefixes. A route that's the same as the baseline's in either later dump has no change reported.
+- Each customer who has such a change, and isn't left out by `--only`, has exactly one mail. Nobody else has any.
+- A mail has its customer's address, and is worded from their name and their digest alone. That the words say what the digest does is only tested.
+
+**Sending.** These stop at Stet's SMTP client, and rely on its own claims. Carrying bytes between that client and the relay is only tested.
 - Nothing is sent by `preview`, or before every mail has been prepared.
+- `send` tries each prepared mail once, in order, and no other. It stops early only if an attempt reports that the relay is unusable, or an outcome can't be printed. Which failures make a relay unusable is only tested.
+- An attempt hands over that mail's subject and text at most once, with its customer's address as the only recipient.
+- Each mail gets one line, for as long as lines can be printed. It starts with `sent` exactly if the relay accepted the mail, and with `maybe sent` exactly if the mail was handed over and then neither accepted nor refused with a code of 400 or more. Otherwise it starts with `not sent`.
+- Once the input has been accepted, `send` exits with 0 exactly if every mail was sent and its line was printed.
+
+## What's checked as it runs
+
+The SMTP client has to ask for its steps in the order that it documents, and a mail's headers have to be ones that can be written. If not, the run stops with a panic, and prints no line for that mail.
 
 ## What's only tested
 
-- Reading the files, refusing a bad line, keeping every customer's route from a dump, and that adjacent blocks are always joined.
-- That each digest becomes one mail, whose words say what the digest does. A plain model checks the whole preview of a million-route table.
-- Sending, TLS, logging in and the outcome that's printed, against a simulated relay and a small real one that refuses and hangs up.
+- Splitting a file into lines, skipping comments, which lines count as malformed, and refusing a file that can't be read in full or is given twice. A simulation fails the reads.
+- The mails' words and order, and what `preview` prints. A plain model checks the whole preview of a million-route table, with overlapping and adjacent blocks and sets in paths. For a tenth of that table, it also checks what `send` delivers, with and without `--only`.
+- That a mail really arrives, and that the printed outcome matches what the relay got. A scripted relay refuses, garbles, hangs up or goes silent at each turn of a session without TLS, and answers the message with every code. Simulations add network faults and kills.
+- TLS and logging in, against a simulated relay and a small real one. No provider's relay has been tried.
