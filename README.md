@@ -45,12 +45,13 @@ Three dumps of a million customers' routes each take about 4 seconds and 500 MB.
 
 ## What's proved
 
-**Reading a line.** These start from the lines that are picked out of a file.
+**Reading a line.** These start from the lines that reach the parser. That all of a file's lines do is only tested.
 - A line that can't be parsed is never passed over. A line that can is refused only if it gives a customer a second mail address, or a customer's prefix a different route.
 - A customer has exactly the IP addresses in the blocks on their own lines, and the mail address on those lines.
 - A prefix is a customer's exactly if they registered every address in it, however those were cut into blocks.
 - A dump holds the route of each line that's about a customer's prefix, and no other route. No later line alters one.
-- A route has exactly its line's communities. Its prepends are counted as the times that the origin repeats at the end of the path, after its first appearance. Reading the path, and reading one community, are only tested.
+- A route has exactly its line's communities. Reading the text of one community is only tested.
+- A path's prepend count is the number of times that the origin repeats at its end, after its first appearance. That a route gets the count for its line's path is only tested.
 
 **Choosing the mails.**
 - The register and each of the three dumps come from the file that's named for it.

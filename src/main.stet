@@ -237,6 +237,8 @@ claim before Relay.send(_, mail) {
 claim never uses network except [Relay.send, load_trust]
 
 fn main() -> u8 {
+  claim every run(_) returned exit_code { result == exit_code }
+
   options = cli.read<Options>("route-digest") catch e { return cli.report(e) }
   run(options) catch BadInput(bad) { io.report(exit_bad_input, "route-digest: {bad.message}") }
 }
