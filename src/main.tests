@@ -18,6 +18,8 @@ const introduction = """
   report. Each change below was seen in both of our latest route dumps.
   """
 
+const cut_short = "the file ends partway through this line. If it's all there, add a newline"
+
 fn with_example(scene: fn()) {
   scenarios.run(
     main,
@@ -249,5 +251,17 @@ test "whatever fails, a customer gets their whole mail or none, as the output sa
         }
       }
     }
+  })
+}
+
+test "nobody is mailed from a baseline that stops partway through a line" with scenarios {
+  send = send_command()
+  with_example(() => {
+    since = checkpoint()
+    for name in ["first", "second"] { write_file(name, "192.0.2.0/24 | 64496 | 64500:1:20\n") }
+    write_file("baseline", "192.0.2.0/24 | 64496 | 64500:1:2")
+    result = run_command(send)
+    expect since.outgoing_calls("MAIL").is_empty()
+    expect result == refused("\"baseline\", line 1: {cut_short}")
   })
 }
