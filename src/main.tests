@@ -1,7 +1,7 @@
 // These tests run the real main on a simulated machine, which starts with the files in example/.
 import server/scenarios {
-  CommandResult, checkpoint, mail_relay_address, run_command, set_certificate_problem, set_peer,
-  write_file,
+  CommandResult, checkpoint, mail_relay_address, read_file, run_command, set_certificate_problem,
+  set_peer, write_file,
 }
 
 const register_file: [u8] = embed "../example/register.txt"
@@ -263,5 +263,23 @@ test "nobody is mailed from a baseline that stops partway through a line" with s
     result = run_command(send)
     expect since.outgoing_calls("MAIL").is_empty()
     expect result == refused("\"baseline\", line 1: {cut_short}")
+  })
+}
+
+test "wherever a file is cut, it's used only if all of its lines are whole" with scenarios {
+  with_example(() => {
+    for name in ["register", "baseline", "first", "second"] {
+      whole = read_file(name) else panic("the example has that file")
+      for size in 0..=whole.size {
+        kept = whole.first_bytes(size)
+        write_file(name, kept)
+        result = run_command("preview {inputs}")
+        if kept.is_empty() or kept.ends_with("\n") {
+          expect result.exit_code == 0
+        } else {
+          expect result == refused("\"{name}\", line {kept.lines().size}: {cut_short}")
+        }
+      }
+    }
   })
 }
