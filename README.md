@@ -29,7 +29,9 @@ The exit code is 0 for success, 1 if a mail wasn't sent or is in doubt, 2 for ba
 
 ## The files
 
-Blank lines, and lines that start with `#`, are skipped. A dump has a line for each IPv4 or IPv6 prefix:
+Blank lines, and lines that start with `#`, are skipped. The last line needs its newline, or the file is refused as cut short.
+
+A dump has a line for each IPv4 or IPv6 prefix:
 
     # PREFIX | PATH | COMMUNITIES
     192.0.2.0/24 | 64500 64496 64496 | 64500:100 64500:1:20

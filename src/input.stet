@@ -5,22 +5,42 @@ import ./digest { Dump }
 import ./register { Register, parse_entry }
 import ./route { BadLine, parse_line }
 
+const byte_order_mark = "\u{feff}"
+
 // Why a run was refused. Nothing has been sent by then.
 pub data BadInput { message: LogLine }
 
+// Returns the next line, or none at the end of the input. A line needs its newline, since what's
+// left of one that was cut short can look whole, as 64500:1:2 does when it should be 64500:1:20.
+fn next_line(edit reader: io.Reader) -> List<u8>? {
+  start = reader.position()
+  line = try reader.read_until('\n')
+  if reader.position() - start == line.size {
+    fail BadLine {
+      reason: "the file ends partway through this line. If it's all there, add a newline",
+    }
+  }
+
+  if start == 0 and line.strip_prefix(byte_order_mark) is some(rest) { return copy rest }
+  line
+}
+
 // Skips blank lines, and comments, which start with #.
 fn each_entry(path: Path, handle: fn(Str) fails BadLine) {
-  reader = io.reader(path) catch e { fail BadInput { message: "{e}" } }
-  name = copy reader.name
-  var line_number = 0
-  reader.each_line(bytes => {
-    line_number += 1
-    line = bytes.trim()
-    if line.is_empty() or line.starts_with("#") { return }
-    handle(line.utf8() else fail BadLine { reason: "the line isn't UTF-8" })
-  }) catch e {
+  var reader = io.reader(path) catch e { fail BadInput { message: "{e}" } }
+  var line_number = 1
+  {
+    while next_line(edit reader) is some(bytes) {
+      line = bytes.trim()
+      if not line.is_empty() and not line.starts_with("#") {
+        handle(line.utf8() else fail BadLine { reason: "the line isn't UTF-8" })
+      }
+
+      line_number += 1
+    }
+  } catch e {
     fail match e {
-      BadLine(bad) => BadInput { message: "{name}, line {line_number}: {bad.reason}" }
+      BadLine(bad) => BadInput { message: "{reader.name}, line {line_number}: {bad.reason}" }
       io.Error(failure) => BadInput { message: "{failure}" }
     }
   }

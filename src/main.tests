@@ -75,7 +75,7 @@ test "the example's preview" with scenarios {
 test "a dump's byte-order mark, line endings and blank lines aren't changes" with scenarios {
   with_example(() => {
     write_file("first", concat(["\u{feff}", baseline_file.replace("\n", "\r\n\r\n")]))
-    write_file("second", baseline_file.trim())
+    write_file("second", baseline_file)
     expect run_command("preview {inputs}")
       == CommandResult { stderr: "route-digest: no changes to report\n" }
   })
@@ -93,7 +93,7 @@ test "an empty dump gets a warning" with scenarios {
 
 test "the provider's own community marks a blackhole only if it's named" with scenarios {
   with_example(() => {
-    for name in ["first", "second"] { write_file(name, "192.0.2.1/32 | 64496 | 64500:0:666") }
+    for name in ["first", "second"] { write_file(name, "192.0.2.1/32 | 64496 | 64500:0:666\n") }
     expect run_command("preview {inputs}").stdout == ""
     expect run_command("preview {inputs} --blackhole 1:1 --blackhole 64500:0:666").stdout
       .contains("192.0.2.1/32\n  Newly blackholed\n")
@@ -103,7 +103,7 @@ test "the provider's own community marks a blackhole only if it's named" with sc
 test "a mistake in any file is reported with its line" with scenarios {
   with_example(() => {
     name = each("register", "baseline", "first", "second")
-    write_file(name, concat(["# A comment\n\n", [u8(0xff)]]))
+    write_file(name, concat(["# A comment\n\n", [u8(0xff)], "\n"]))
     expect run_command("preview {inputs}") == refused("\"{name}\", line 3: the line isn't UTF-8")
   })
 }
@@ -162,7 +162,7 @@ test "nothing is sent if the last line of the last dump is bad" with scenarios {
   send = send_command()
   with_example(() => {
     since = checkpoint()
-    write_file("second", concat([second_file, "10.0.0.0/8 | 64500"]))
+    write_file("second", concat([second_file, "10.0.0.0/8 | 64500\n"]))
     expect run_command(send) == refused("\"second\", line 7: expected PREFIX | PATH | COMMUNITIES")
     expect since.outgoing_calls("MAIL").is_empty()
   })
