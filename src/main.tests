@@ -19,6 +19,7 @@ const introduction = """
   """
 
 const cut_short = "the file ends partway through this line. If it's all there, add a newline"
+const is_empty = "is empty, or has only comments"
 
 fn with_example(scene: fn()) {
   scenarios.run(
@@ -281,5 +282,16 @@ test "wherever a file is cut, it's used only if all of its lines are whole" with
         }
       }
     }
+  })
+}
+
+test "an empty baseline doesn't get an old blackhole mailed as new" with scenarios {
+  send = send_command()
+  with_example(() => {
+    since = checkpoint()
+    write_file("baseline", each("", "# PREFIX | PATH | COMMUNITIES\n\n"))
+    result = run_command(send)
+    expect since.outgoing_calls("MAIL").is_empty()
+    expect result == refused("\"baseline\" {is_empty}")
   })
 }
