@@ -50,6 +50,9 @@ pub fn read_register(path: Path) -> Register {
   // A bad line is never passed over.
   claim if succeeds { Register.add_line never failed }
 
+  // A file with nobody in it is never taken for the register.
+  claim if succeeds { Register.add_line called }
+
   // A customer has exactly the IP addresses that their own lines give them.
   claim if succeeds {
     every name: Text, address: addr.Addr {
@@ -75,6 +78,9 @@ pub fn read_register(path: Path) -> Register {
 pub fn read_dump(path: Path, register: Register) -> Dump {
   // A bad line is never passed over.
   claim if succeeds { Dump.add_line never failed }
+
+  // A file with no routes is never taken for a dump.
+  claim if succeeds { Dump.add_line called }
 
   // The dump has the route of each line that's about a customer's prefix, and no other route.
   claim if succeeds {

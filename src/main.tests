@@ -267,7 +267,7 @@ test "nobody is mailed from a baseline that stops partway through a line" with s
   })
 }
 
-test "wherever a file is cut, it's used only if all of its lines are whole" with scenarios {
+test "wherever a file is cut, it's used only if it has data and whole lines" with scenarios {
   with_example(() => {
     for name in ["register", "baseline", "first", "second"] {
       whole = read_file(name) else panic("the example has that file")
@@ -275,10 +275,12 @@ test "wherever a file is cut, it's used only if all of its lines are whole" with
         kept = whole.first_bytes(size)
         write_file(name, kept)
         result = run_command("preview {inputs}")
-        if kept.is_empty() or kept.ends_with("\n") {
-          expect result.exit_code == 0
-        } else {
+        if not kept.is_empty() and not kept.ends_with("\n") {
           expect result == refused("\"{name}\", line {kept.lines().size}: {cut_short}")
+        } else if kept.lines().all(line => line.starts_with("#")) {
+          expect result == refused("\"{name}\" {is_empty}")
+        } else {
+          expect result.exit_code == 0  // Nothing shows that there should be more lines.
         }
       }
     }
