@@ -29,7 +29,7 @@ The exit code is 0 for success, 1 if a mail wasn't sent or is in doubt, 2 for ba
 
 ## The files
 
-Blank lines, and lines that start with `#`, are skipped. The last line needs its newline, or the file is refused as cut short.
+Blank lines, and lines that start with `#`, are skipped. A file is refused as cut short if it has no other line, or if its last line has no newline. **A cut between two lines can't be seen,** so make sure that the export has finished.
 
 A dump has a line for each IPv4 or IPv6 prefix:
 

@@ -25,15 +25,17 @@ fn next_line(edit reader: io.Reader) -> List<u8>? {
   line
 }
 
-// Skips blank lines, and comments, which start with #.
+// Skips blank lines, and comments, which start with #. A file with nothing else is refused, since
+// that's what a failed export leaves.
 fn each_entry(path: Path, handle: fn(Str) fails BadLine) {
   var reader = io.reader(path) catch e { fail BadInput { message: "{e}" } }
-  var line_number = 1
+  var line_number = 1, has_entry = false
   {
     while next_line(edit reader) is some(bytes) {
       line = bytes.trim()
       if not line.is_empty() and not line.starts_with("#") {
         handle(line.utf8() else fail BadLine { reason: "the line isn't UTF-8" })
+        has_entry = true
       }
 
       line_number += 1
@@ -43,6 +45,10 @@ fn each_entry(path: Path, handle: fn(Str) fails BadLine) {
       BadLine(bad) => BadInput { message: "{reader.name}, line {line_number}: {bad.reason}" }
       io.Error(failure) => BadInput { message: "{failure}" }
     }
+  }
+
+  if not has_entry {
+    fail BadInput { message: "{reader.name} is empty, or has only comments" }
   }
 }
 
@@ -98,7 +104,7 @@ pub fn read_dump(path: Path, register: Register) -> Dump {
   var dump = Dump {}
   each_entry(path, line => dump.add_line(line, register))
 
-  // A failed export leaves an empty file, which would otherwise look like a quiet day.
+  // The wrong dump or the wrong register would otherwise look like a quiet day.
   if dump.routes.is_empty() {
     Log.line("route-digest: warning: {path} has no customer's route")
   }

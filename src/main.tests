@@ -82,9 +82,9 @@ test "a dump's byte-order mark, line endings and blank lines aren't changes" wit
   })
 }
 
-test "an empty dump gets a warning" with scenarios {
+test "a dump with no customer's route gets a warning" with scenarios {
   with_example(() => {
-    write_file("second", "")
+    write_file("second", "10.0.0.0/8 | 64500 |\n")
     expect run_command("preview {inputs}").stderr.lines() == [
       "route-digest: warning: second has no customer's route",
       "route-digest: no changes to report",
