@@ -25,7 +25,7 @@ To send them through a relay on this machine:
 
 `send` prints a line for each mail, which starts with `sent`, `not sent` or `maybe sent`. `sent` means that the relay accepted the mail, and `maybe sent` that it never gave a clear answer. **Nothing is remembered between runs,** so after a failure, name the customers who still need their mail with `--only`. If a run is killed, the mail after its last line may have gone out.
 
-The exit code is 0 for success, 1 if a mail wasn't sent or is in doubt, 2 for bad input or options (nothing is sent), and 3 if the output couldn't be written.
+The exit code is 0 for success, 1 if a mail wasn't sent or is in doubt, 2 for bad input or options (nothing is sent), and 3 if the output couldn't be written. If a pipe's reader stops early, as `head` does, `preview` ends quietly with 141.
 
 ## The files
 
@@ -48,6 +48,7 @@ Three dumps of a million customers' routes each take about 4 seconds and 500 MB.
 ## What's proved
 
 **Reading a line.** These start from the lines that reach the parser. That all of a file's lines do is only tested.
+- A register with no customers, or a dump with no routes, is never used.
 - A line that can't be parsed is never passed over. A line that can is refused only if it gives a customer a second mail address, or a customer's prefix a different route.
 - A customer has exactly the IP addresses in the blocks on their own lines, and the mail address on those lines.
 - A prefix is a customer's exactly if they registered every address in it, however those were cut into blocks.
@@ -57,7 +58,7 @@ Three dumps of a million customers' routes each take about 4 seconds and 500 MB.
 
 **Choosing the mails.**
 - The register and each of the three dumps come from the file that's named for it.
-- A customer's digest lists exactly the changes that both later dumps show, on that customer's prefixes. A route that's the same as the baseline's in either later dump has no change reported.
+- A customer's digest lists exactly the changes that both later dumps show, on that customer's prefixes. A prefix that's new or withdrawn has no changes, except that a new one can be newly blackholed. A route that's the same as the baseline's in either later dump has no change reported.
 - Each customer who has such a change, and isn't left out by `--only`, has exactly one mail. Nobody else has any.
 - A mail has its customer's address, and is worded from their name and their digest alone. That the words say what the digest does is only tested.
 
@@ -65,7 +66,7 @@ Three dumps of a million customers' routes each take about 4 seconds and 500 MB.
 - Nothing is sent by `preview`, or before every mail has been prepared.
 - `send` tries each prepared mail once, in order, and no other. It stops early only if an attempt reports that the relay is unusable, or an outcome can't be printed. Which failures make a relay unusable is only tested.
 - An attempt hands over that mail's subject and text at most once, with its customer's address as the only recipient.
-- Each mail gets one line, for as long as lines can be printed. It starts with `sent` exactly if the relay accepted the mail, and with `maybe sent` exactly if the mail was handed over and then neither accepted nor refused with a code of 400 or more. Otherwise it starts with `not sent`.
+- Each mail gets one line, for as long as lines can be printed. It starts with `sent` exactly if the client read the relay's acceptance, and with `maybe sent` exactly if the client was given the mail's text and then read neither that nor a refusal with a code of 400 or more. Otherwise it starts with `not sent`.
 - Once the input has been accepted, `send` exits with 0 exactly if every mail was sent and its line was printed.
 
 ## What's checked as it runs
@@ -74,7 +75,8 @@ The SMTP client has to ask for its steps in the order that it documents, and a m
 
 ## What's only tested
 
-- Splitting a file into lines, skipping comments, which lines count as malformed, and refusing a file that can't be read in full or is given twice. A simulation fails the reads.
+- Splitting a file into lines, skipping comments, which lines count as malformed, and refusing a file that can't be read in full, stops partway through a line or is given twice. A simulation fails the reads, and a test cuts each file at every byte.
 - The mails' words and order, and what `preview` prints. A plain model checks the whole preview of a million-route table, with overlapping and adjacent blocks and sets in paths. For a tenth of that table, it also checks what `send` delivers, with and without `--only`.
+- That the relay, the sender and the TLS setting are the ones that the options give.
 - That a mail really arrives, and that the printed outcome matches what the relay got. A scripted relay refuses, garbles, hangs up or goes silent at each turn of a session without TLS, and answers the message with every code. Simulations add network faults and kills.
 - TLS and logging in, against a simulated relay and a small real one. No provider's relay has been tried.
