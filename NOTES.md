@@ -1,23 +1,23 @@
 # Notes
 
 ## Open questions about the spec
-- **What is the team's text format?** The spec has no sample. A line is taken to be `PREFIX | PATH | COMMUNITIES`, and the register's is `NAME | ADDRESS | BLOCKS`.
-- **How can the tool tell that a dump is complete?** A file that's empty or lacks its last newline is refused, even if it's whole. One that's cut between two lines is accepted, so changes after the cut are missed, and if it's the baseline, old blackholes after the cut are mailed as new. A closing line or a count in the format would settle it.
-- **What marks a blackhole?** Taken to be 65535:666 (RFC 7999), and any community that the engineer names as the provider's own. If they forget to name it, a new prefix that has only that one isn't reported.
-- **Does the origin's first appearance count as a prepend?** Taken as no: `64500 64496` has 0 prepends, and `64500 64496 64496` has 1. The same changes are found either way, but the numbers in the mail would be one higher.
-- **What about a prefix that isn't in every dump?** The spec lists neither announcements nor withdrawals, so they aren't reported, and nor are the communities and prepends that come or go with them. But a new prefix that both later dumps blackhole is reported, since a blackhole is usually a new /32 or /128.
-- **Can a dump have several routes for a prefix?** Taken as no. If two lines for a customer's prefix differ in their communities or prepends, the dump is refused, since nothing says which to compare.
-- **Which dump is the next baseline?** That's left to the engineer. Neither later dump is always right. If it's the second, a change that first appeared there is never reported, even a blackhole. With either, a passing change in that dump is mailed in reverse the next day. The tool could instead write the next baseline, as the old one with the reported changes applied.
+- **What should a customer start from, if they're newly given a prefix that another already has?** The ticket's form puts no name on a line unless customers differ, so such a line holds for the newcomer too. Their first mail about that prefix then depends on what the others had been told, though rule 8 holds from then on. A renamed customer is a newcomer as well. A name on every line would make the prefix new to them.
 
 ## Rules that must always hold
 1. My mail never shows a prefix that's outside my registered blocks, and goes only to my address.
-2. I'm told of a change only if both later dumps differ from the baseline in that same way.
+2. I'm told of a change only if both later dumps differ from my baseline in that same way.
 3. I'm told of every such change to my prefixes: a community added or removed, a new prepend count, a new blackhole.
 4. If none of my prefixes changed, I get no mail. Otherwise I get one in a run.
-5. Nobody is mailed from a file that couldn't be read in full, is empty or stops partway through a line, or in a dry run.
+5. Nobody is mailed from a file that couldn't be read in full, is empty or stops partway through a line, from a written baseline that lacks its last line, or in a dry run.
 6. The engineer is never told that a mail was sent when it wasn't, or that it wasn't when it may have been.
+7. In a second run on the written baseline and the same two dumps, I get no mail if mine was sent, and otherwise exactly the mail that I was due.
+8. What becomes of another customer's mail never changes what I'm told later, even about a prefix that we share.
+9. The next baseline's file is always as it was or the whole new baseline, even after a kill or a full disk. A preview or a refused run never changes it.
 
 ## Other rules
+- A blackhole is marked by 65535:666 (RFC 7999), or by a community that `--blackhole` names.
+- Announcements and withdrawals aren't reported, and nor are the communities and prepends that come or go with them. But a new prefix that both later dumps blackhole is.
+- A dump is refused if two lines for a customer's prefix differ in their communities or prepends. So is a written baseline, if the two have the same name or none.
 - Each change persists or not by itself: a community that both later dumps add is reported even if they differ in others. They have to agree on a new prepend count exactly, but may blackhole a prefix with different communities.
 - A blackhole community that's added to an existing route is also listed as an added community. A lifted blackhole shows only as a removed community.
 - Prepend counts are compared even if the origin changed. A path that's empty or ends in a set has 0 prepends.
@@ -29,3 +29,12 @@
 - Mails go out in the register's order. In each, prefixes and communities are in numeric order.
 - Only a reply of 250 to 252 to the message accepts it, and only a whole 4xx or 5xx reply refuses it. Anything else leaves it in doubt, as does a relay that hangs up, or stops reading for 30 seconds, while a large mail is being written.
 - Trouble with one mail, such as a refusal of MAIL, RCPT or DATA, doesn't stop the rest, and nothing is retried. If the relay can't be reached, or refuses the session or the login, the rest aren't tried. Sending also stops if an outcome can't be printed.
+- The next baseline holds, for each customer and each prefix of theirs:
+  - what their baseline had, present or absent, if they have changes on it and their mail wasn't sent, or if only one later dump has it;
+  - nothing, if neither later dump has it;
+  - otherwise their baseline's route with the reported changes, or for a new prefix the communities that both later dumps share and the first's prepend count. If both blackhole it and no blackhole community would be left, it gets the first's.
+- A written baseline's first and last lines are taken literally, so not even a blank line may follow the last. A byte-order mark, CR LF and spaces around a line are allowed. Given as a later dump, it's read as a plain one.
+- A fourth field that the register would refuse as a name, such as an empty one, is malformed. A written baseline with no customer's route gets the same warning as a dump.
+- The `--ca` file counts as an input, which the next baseline can't replace. If the next baseline's path is a link, the file that it leads to is replaced.
+- A mail that the relay accepted counts as sent in the next baseline, even if its line couldn't be printed. If the next baseline can't be written, the exit code is 3 even if a mail failed too.
+- Runs that write the same next baseline don't take turns. Each sends its own mails, and the last to finish wins.
