@@ -1,6 +1,7 @@
 // Reads the register and the dumps from their files.
 import addr
 import io
+import ./baseline { Form, closing_line, is_closing, is_opening }
 import ./digest { Dump }
 import ./register { Register, parse_entry }
 import ./route { BadLine, parse_line }
@@ -26,13 +27,15 @@ fn next_line(edit reader: io.Reader) -> List<u8>? {
 }
 
 // Skips blank lines, and comments, which start with #. A file with nothing else is refused, since
-// that's what a failed export leaves.
-fn each_entry(path: Path, handle: fn(Str) fails BadLine) {
+// that's what a failed export leaves. A written baseline shows by its last line that it's whole.
+fn each_entry(path: Path, is_baseline: Bool, handle: fn(Str) fails BadLine) {
   var reader = io.reader(path) catch e { fail BadInput { message: "{e}" } }
-  var line_number = 1, has_entry = false
+  var line_number = 1, has_entry = false, form = Form.plain, is_closed = false
   {
     while next_line(edit reader) is some(bytes) {
       line = bytes.trim()
+      if is_baseline and line_number == 1 and is_opening(line) { form = :written }
+      is_closed = is_closing(line)
       if not line.is_empty() and not line.starts_with("#") {
         handle(line.utf8() else fail BadLine { reason: "the line isn't UTF-8" })
         has_entry = true
@@ -47,8 +50,13 @@ fn each_entry(path: Path, handle: fn(Str) fails BadLine) {
     }
   }
 
-  if not has_entry {
-    fail BadInput { message: "{reader.name} is empty, or has only comments" }
+  match form {
+    :plain => if not has_entry {
+      fail BadInput { message: "{reader.name} is empty, or has only comments" }
+    }
+    :written => if not is_closed {
+      fail BadInput { message: "{reader.name} is cut short: its last line isn't {closing_line}" }
+    }
   }
 }
 
@@ -77,7 +85,7 @@ pub fn read_register(path: Path) -> Register {
   }
 
   var register = Register.new()
-  each_entry(path, line => register.add_line(line))
+  each_entry(path, is_baseline: false, line => register.add_line(line))
   register
 }
 
@@ -102,14 +110,43 @@ pub fn read_dump(path: Path, register: Register) -> Dump {
   }
 
   var dump = Dump {}
-  each_entry(path, line => dump.add_line(line, register))
+  each_entry(path, is_baseline: false, line => dump.add_line(line, register))
+  if dump.routes.is_empty() { warn_of_no_routes(path) }
+  dump
+}
 
-  // The wrong dump or the wrong register would otherwise look like a quiet day.
-  if dump.routes.is_empty() {
-    Log.line("route-digest: warning: {path} has no customer's route")
+pub fn read_baseline(path: Path, register: Register) -> Dump {
+  // A bad line is never passed over.
+  claim if succeeds { Dump.add_line never failed }
+
+  // Only a written baseline may have no routes, and it's used only if it ends as it should.
+  claim if succeeds { Dump.add_line called or is_opening returned true }
+  claim if succeeds {
+    is_opening never returned true or last is_closing returned true
   }
 
+  // The baseline has the route of each line that's about a customer's prefix, and no other route.
+  claim if succeeds {
+    every Dump.add_line(_, line, _) returned _ { result.has_route_of(line, register) }
+  }
+
+  claim if succeeds {
+    every prefix, route in result.routes {
+      any Dump.add_line(_, line, _) returned _ {
+        parse_line(line) returns parsed and identical(parsed, (prefix, route))
+      }
+    }
+  }
+
+  var dump = Dump {}
+  each_entry(path, is_baseline: true, line => dump.add_line(line, register))
+  if dump.routes.is_empty() { warn_of_no_routes(path) }
   dump
+}
+
+// The wrong dump or the wrong register would otherwise look like a quiet day.
+fn warn_of_no_routes(path: Path) {
+  Log.line("route-digest: warning: {path} has no customer's route")
 }
 
 // With one file given twice, a passing change would count as persistent, or every change be missed.

@@ -57,14 +57,18 @@ spec fn was_read(file: cli.File, register: Register, dump: Dump) -> Bool {
 fn read_comparison(options: Options, register: Register) -> Comparison {
   // No dump stands in for another.
   claim if succeeds {
-    was_read(options.baseline, register, result.baseline)
+    (any input.read_baseline(path, used) returned read {
+      path == options.baseline.path()
+        and identical(used, register)
+        and identical(read, result.baseline)
+    })
       and was_read(options.first, register, result.first)
       and was_read(options.second, register, result.second)
       and result.own_blackholes == options.blackhole
   }
 
   Comparison {
-    baseline: input.read_dump(options.baseline.path(), register),
+    baseline: input.read_baseline(options.baseline.path(), register),
     first: input.read_dump(options.first.path(), register),
     second: input.read_dump(options.second.path(), register),
     own_blackholes: options.blackhole,

@@ -297,3 +297,58 @@ test "an empty baseline doesn't get an old blackhole mailed as new" with scenari
     expect result == refused("\"baseline\" {is_empty}")
   })
 }
+
+const not_closed = `is cut short: its last line isn't "# end of baseline"`
+
+fn written(lines: Str) -> Text { "# route-digest baseline\n{lines}# end of baseline\n" }
+
+test "a written baseline is used only if it's whole, wherever it's cut" with scenarios {
+  with_example(() => {
+    from_plain = run_command("preview {inputs}")
+    whole = written(baseline_file.utf8_lossy())
+    for size in 1..whole.size {
+      kept = whole.first_bytes(size)
+      write_file("baseline", kept)
+      expect run_command("preview {inputs}")
+        == if kept.ends_with("\n") {
+          refused("\"baseline\" {not_closed}")
+        } else {
+          refused("\"baseline\", line {kept.lines().size}: {cut_short}")
+        }
+    }
+
+    write_file("baseline", whole)
+    expect run_command("preview {inputs}") == from_plain
+    write_file("baseline", "\u{feff}{whole.replace("\n", "\r\n")}")
+    expect run_command("preview {inputs}") == from_plain
+  })
+}
+
+test "nothing may follow a written baseline's last line" with scenarios {
+  with_example(() => {
+    write_file("baseline", written("") + each("192.0.2.0/24 | 1 |\n", "# A comment\n", "\n"))
+    expect run_command("preview {inputs}") == refused("\"baseline\" {not_closed}")
+  })
+}
+
+test "a written baseline may have no routes, and then every prefix is new" with scenarios {
+  with_example(() => {
+    write_file("baseline", written(""))
+    result = run_command("preview {inputs}")
+    expect result.exit_code == 0
+    expect result.stdout.ends_with("{introduction}\n\n192.0.2.66/32\n  Newly blackholed\n\n")
+    expect result.stderr == "route-digest: warning: baseline has no customer's route\n"
+  })
+}
+
+test "the opening line is only a comment, unless it's a baseline's first" with scenarios {
+  with_example(() => {
+    (name, above) = each(("register", ""), ("first", ""), ("second", ""), ("baseline", "#\n"))
+    before = run_command("preview {inputs}")
+    whole = read_file(name) else panic("the example has that file")
+    write_file(name, "{above}# route-digest baseline\n{whole}")
+    expect run_command("preview {inputs}") == before
+    write_file(name, "{above}{written("")}")
+    expect run_command("preview {inputs}") == refused("\"{name}\" {is_empty}")
+  })
+}
