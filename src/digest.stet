@@ -1,5 +1,6 @@
 // Compares the three dumps, and sorts the changes into a digest for each customer.
 import addr { Net }
+import ./baseline { Baseline }
 import ./change { Change, persistent_changes, shows }
 import ./community { Community }
 import ./register { Register }
@@ -46,34 +47,37 @@ pub spec fn Dump.has_route_of(self, line: Str, register: Register) -> Bool {
     and (not register.has_owner(prefix) or @routes.get(prefix) == route)
 }
 
-pub data Comparison { baseline: Dump, first: Dump, second: Dump, own_blackholes: List<Community> }
+pub data Comparison {
+  baseline: Baseline,
+  first: Dump,
+  second: Dump,
+  own_blackholes: List<Community>,
+}
 
 // One customer's changes, by prefix.
 pub data Digest { changes: Map<Net, Set<Change>> = Map() }
 
-// Whether both later dumps differ from the baseline in this way.
-spec fn Comparison.persists(self, prefix: Net, change: Change) -> Bool {
-  baseline = @baseline.routes.get(prefix)
-  shows(baseline, @first.routes.get(prefix), change, @own_blackholes)
-    and shows(baseline, @second.routes.get(prefix), change, @own_blackholes)
+// Whether both later dumps differ from the customer's baseline in this way.
+pub spec fn Comparison.persists(self, customer: Text, prefix: Net, change: Change) -> Bool {
+  @both_show(@baseline.route_for(customer, prefix), prefix, change)
+}
+
+spec fn Comparison.both_show(self, was: Route?, prefix: Net, change: Change) -> Bool {
+  shows(was, @first.routes.get(prefix), change, @own_blackholes)
+    and shows(was, @second.routes.get(prefix), change, @own_blackholes)
 }
 
 // Whether a change persists on any prefix inside the customer's blocks.
 pub spec fn Comparison.affects(self, register: Register, customer: Text) -> Bool {
   any prefix: Net, change: Change {
-    register.covers(customer, prefix) and @persists(prefix, change)
+    register.covers(customer, prefix) and @persists(customer, prefix, change)
   }
 }
 
-fn Comparison.changes_to(self, prefix: Net) -> Set<Change> {
-  claim every change: Change { result.has(change) == @persists(prefix, change) }
+fn Comparison.changes_from(self, was: Route?, prefix: Net) -> Set<Change> {
+  claim every change: Change { result.has(change) == @both_show(was, prefix, change) }
 
-  persistent_changes(
-    @baseline.routes.get(prefix),
-    @first.routes.get(prefix),
-    @second.routes.get(prefix),
-    @own_blackholes,
-  )
+  persistent_changes(was, @first.routes.get(prefix), @second.routes.get(prefix), @own_blackholes)
 }
 
 spec fn lists(digests: Map<Text, Digest>, customer: Text, prefix: Net, change: Change) -> Bool {
@@ -93,7 +97,7 @@ pub fn Comparison.digests(self, register: Register) -> Map<Text, Digest> {
   // A customer's digest lists exactly the persistent changes inside their blocks.
   claim every customer: Text, prefix: Net, change: Change {
     lists(result, customer, prefix, change)
-      == (register.covers(customer, prefix) and @persists(prefix, change))
+      == (register.covers(customer, prefix) and @persists(customer, prefix, change))
   }
 
   // A customer with no changes has no digest, and a prefix with none isn't in one.
@@ -108,12 +112,13 @@ pub fn Comparison.digests(self, register: Register) -> Map<Text, Digest> {
       lists(digests, customer, listed, change)
         == (not _rest.has(listed)
           and register.covers(customer, listed)
-          and @persists(listed, change))
+          and @persists(customer, listed, change))
     }
 
-    changes = @changes_to(prefix)
-    if not changes.is_empty() {
-      add_to_each(edit digests, register.owners(prefix), prefix, changes)
+    // Finding a prefix's owners is slow, and most prefixes have no changes for anyone.
+    unnamed = @baseline.unnamed.routes.get(prefix)
+    if @baseline.named.has(prefix) or not @changes_from(unnamed, prefix).is_empty() {
+      @add_for_each(edit digests, register.owners(prefix), prefix)
     }
   }
 
@@ -125,18 +130,17 @@ pub fn Comparison.digests(self, register: Register) -> Map<Text, Digest> {
   digests
 }
 
-fn add_to_each(
-  edit digests: Map<Text, Digest>,
-  owners: Set<Text>,
-  prefix: Net,
-  changes: Set<Change>,
-) {
-  proved require has_no_blanks(digests) and not changes.is_empty()
+fn Comparison.add_for_each(self, edit digests: Map<Text, Digest>, owners: Set<Text>, prefix: Net) {
+  proved require has_no_blanks(digests)
+  proved require every customer: Text, change: Change {
+    not lists(digests, customer, prefix, change)
+  }
+
   claim has_no_blanks(digests)
   claim every customer: Text, listed: Net, change: Change {
     lists(digests, customer, listed, change)
       == if listed == prefix and owners.has(customer) {
-        changes.has(change)
+        @persists(customer, prefix, change)
       } else {
         lists(old digests, customer, listed, change)
       }
@@ -146,12 +150,15 @@ fn add_to_each(
     invariant every customer: Text, listed: Net, change: Change {
       lists(digests, customer, listed, change)
         == if listed == prefix and owners.has(customer) and not _rest.has(customer) {
-          changes.has(change)
+          @persists(customer, prefix, change)
         } else {
           lists(old digests, customer, listed, change)
         }
     }
 
-    digests.get_or_insert(owner, Digest {}).changes[prefix] = changes
+    changes = @changes_from(@baseline.route_for(owner, prefix), prefix)
+    if not changes.is_empty() {
+      digests.get_or_insert(owner, Digest {}).changes[prefix] = changes
+    }
   }
 }

@@ -15,7 +15,7 @@ fn dump_of(lines: [Str]) -> Dump {
 // Returns "CUSTOMER PREFIX" for each entry in a digest.
 fn entries(baseline: [Str], first: [Str], second: [Str]) -> List<Text> {
   comparison = Comparison {
-    baseline: dump_of(baseline),
+    baseline: Baseline { unnamed: dump_of(baseline) },
     first: dump_of(first),
     second: dump_of(second),
     own_blackholes: [],

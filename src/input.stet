@@ -1,7 +1,7 @@
 // Reads the register and the dumps from their files.
 import addr
 import io
-import ./baseline { Form, closing_line, is_closing, is_opening }
+import ./baseline { Baseline, Form, closing_line, gives, has_name, is_closing, is_opening }
 import ./digest { Dump }
 import ./register { Register, parse_entry }
 import ./route { BadLine, parse_line }
@@ -28,7 +28,7 @@ fn next_line(edit reader: io.Reader) -> List<u8>? {
 
 // Skips blank lines, and comments, which start with #. A file with nothing else is refused, since
 // that's what a failed export leaves. A written baseline shows by its last line that it's whole.
-fn each_entry(path: Path, is_baseline: Bool, handle: fn(Str) fails BadLine) {
+fn each_entry(path: Path, is_baseline: Bool, handle: fn(Str, Form) fails BadLine) {
   var reader = io.reader(path) catch e { fail BadInput { message: "{e}" } }
   var line_number = 1, has_entry = false, form = Form.plain, is_closed = false
   {
@@ -37,7 +37,7 @@ fn each_entry(path: Path, is_baseline: Bool, handle: fn(Str) fails BadLine) {
       if is_baseline and line_number == 1 and is_opening(line) { form = :written }
       is_closed = is_closing(line)
       if not line.is_empty() and not line.starts_with("#") {
-        handle(line.utf8() else fail BadLine { reason: "the line isn't UTF-8" })
+        handle(line.utf8() else fail BadLine { reason: "the line isn't UTF-8" }, form)
         has_entry = true
       }
 
@@ -85,7 +85,7 @@ pub fn read_register(path: Path) -> Register {
   }
 
   var register = Register.new()
-  each_entry(path, is_baseline: false, line => register.add_line(line))
+  each_entry(path, is_baseline: false, (line, _) => register.add_line(line))
   register
 }
 
@@ -110,14 +110,16 @@ pub fn read_dump(path: Path, register: Register) -> Dump {
   }
 
   var dump = Dump {}
-  each_entry(path, is_baseline: false, line => dump.add_line(line, register))
+  each_entry(path, is_baseline: false, (line, _) => dump.add_line(line, register))
   if dump.routes.is_empty() { warn_of_no_routes(path) }
   dump
 }
 
-pub fn read_baseline(path: Path, register: Register) -> Dump {
+pub fn read_baseline(path: Path, register: Register) -> Baseline {
   // A bad line is never passed over.
-  claim if succeeds { Dump.add_line never failed }
+  claim if succeeds {
+    Dump.add_line never failed and Baseline.add_named_line never failed
+  }
 
   // Only a written baseline may have no routes, and it's used only if it ends as it should.
   claim if succeeds { Dump.add_line called or is_opening returned true }
@@ -125,23 +127,48 @@ pub fn read_baseline(path: Path, register: Register) -> Dump {
     is_opening never returned true or last is_closing returned true
   }
 
+  // Only a written baseline may name a customer.
+  claim before Baseline.add_named_line(_, _, _) { is_opening returned true }
+
   // The baseline has the route of each line that's about a customer's prefix, and no other route.
   claim if succeeds {
-    every Dump.add_line(_, line, _) returned _ { result.has_route_of(line, register) }
+    every Dump.add_line(_, line, _) returned _ { result.unnamed.has_route_of(line, register) }
   }
 
   claim if succeeds {
-    every prefix, route in result.routes {
+    every prefix, route in result.unnamed.routes {
       any Dump.add_line(_, line, _) returned _ {
         parse_line(line) returns parsed and identical(parsed, (prefix, route))
       }
     }
   }
 
-  var dump = Dump {}
-  each_entry(path, is_baseline: true, line => dump.add_line(line, register))
-  if dump.routes.is_empty() { warn_of_no_routes(path) }
-  dump
+  // The same goes for the lines with a name, each of which is for that customer alone.
+  claim if succeeds {
+    every Baseline.add_named_line(_, line, _) returned _ {
+      result.has_named_route_of(line, register)
+    }
+  }
+
+  claim if succeeds {
+    every customer: Text, prefix: addr.Net {
+      if result.named_route(customer, prefix) is some(route) {
+        any Baseline.add_named_line(_, line, _) returned _ { gives(line, customer, prefix, route) }
+      }
+    }
+  }
+
+  var baseline = Baseline {}
+  each_entry(path, is_baseline: true, (line, form) => {
+    if form is :written and has_name(line) {
+      baseline.add_named_line(line, register)
+    } else {
+      baseline.unnamed.add_line(line, register)
+    }
+  })
+
+  if baseline.unnamed.routes.is_empty() and baseline.named.is_empty() { warn_of_no_routes(path) }
+  baseline
 }
 
 // The wrong dump or the wrong register would otherwise look like a quiet day.

@@ -352,3 +352,92 @@ test "the opening line is only a comment, unless it's a baseline's first" with s
     expect run_command("preview {inputs}") == refused("\"{name}\" {is_empty}")
   })
 }
+
+const sharers = "Acme | noc@acme.example | 192.0.2.0/24\nBirch | noc@birch.example | 192.0.2.0/25\n"
+
+fn with_shared_prefixes(scene: fn()) {
+  later = """
+    192.0.2.0/24 | 64500 64496 | 64500:100
+    192.0.2.0/25 | 64500 64496 | 64500:100 64500:200
+    192.0.2.66/32 | 64500 64496 | 65535:666
+
+    """
+
+  with_example(() => {
+    write_file("register", sharers)
+    write_file("baseline", "192.0.2.0/24 | 64500 64496 | 64500:300\n")
+    for name in ["first", "second"] { write_file(name, later) }
+    scene()
+  })
+}
+
+fn previewed(name: Str, summary: Str, changes: Str) -> Text {
+  "To: {name} <noc@{name.lower_ascii()}.example>\nSubject: Route changes for {name}: {summary}\n\n"
+    + "Hello {name},\n\n{introduction}\n\n{changes}\n\n"
+}
+
+test "a named line holds for that customer alone, if the prefix is theirs" with scenarios {
+  lines = """
+    192.0.2.0/24 | 64496 | 64500:100
+    192.0.2.0/24 | 64496 | 64500:999 | Birch
+    192.0.2.0/25 | 64496 | 64500:100 64500:200 | Acme
+    192.0.2.0/25 | 64496 | 64500:100
+    192.0.2.0/25 | 64496 64496 | | Gone Ltd
+    192.0.2.66/32 | 64496 | 65535:666 | Acme
+
+    """
+
+  changes = "192.0.2.0/25\n  Communities added: 64500:200\n\n192.0.2.66/32\n  Newly blackholed"
+  with_shared_prefixes(() => {
+    write_file("baseline", written(lines))
+    expect run_command("preview {inputs}")
+      == CommandResult { stdout: previewed("Birch", "2 prefixes, 1 newly blackholed", changes) }
+  })
+}
+
+test "a named line counts even if the unnamed one shows no change" with scenarios {
+  with_shared_prefixes(() => {
+    unchanged = read_file("first") else panic("that was just written")
+    write_file("baseline", written("{unchanged}192.0.2.66/32 | 1 1 | 65535:666 | Birch\n"))
+    expect run_command("preview {inputs}").stdout
+      == previewed("Birch", "1 prefix", "192.0.2.66/32\n  Prepends changed from 1 to 0")
+  })
+}
+
+test "only a written baseline may have a fourth field" with scenarios {
+  line = "192.0.2.0/24 | 1 | | Acme\n"
+  with_shared_prefixes(() => {
+    (name, text) =
+      each(("baseline", "#\n{line}"), ("first", written(line)), ("second", written(line)))
+    write_file(name, text)
+    expect run_command("preview {inputs}")
+      == refused("\"{name}\", line 2: expected PREFIX | PATH | COMMUNITIES")
+  })
+}
+
+test "a second line for a prefix and a name has to agree, unless it's ignored" with scenarios {
+  with_shared_prefixes(() => {
+    (line, is_accepted) = each(
+      ("192.0.2.0/24 | 2 | 1:2 1:1 |Acme", true),
+      ("192.0.2.0/24 | 1 1 | 1:1 1:2 | Acme", false),
+      ("192.0.2.0/24 | 1 | 1:1 | Acme", false),
+      ("192.0.2.0/24 | 1 1 |", false),
+      ("192.0.2.0/24 | 1 1 | | ACME", true),
+      ("192.0.2.0/24 | 1 1 | | Birch", true),
+      ("192.0.2.0/24 | x | | Birch", false),
+      ("192.0.2.0/24 | 1 | |", false),
+      ("192.0.2.0/24 | 1 | | Acme | Birch", false),
+    )
+    earlier = "192.0.2.0/24 | 1 | 1:1 1:2 | Acme\n192.0.2.0/24 | 1 | | Birch\n192.0.2.0/24 | 1 |\n"
+    write_file("baseline", written(earlier))
+    without = run_command("preview {inputs}")
+    write_file("baseline", written("{earlier}{line}\n"))
+    result = run_command("preview {inputs}")
+    if is_accepted {
+      expect result == without and result.exit_code == 0
+    } else {
+      expect result.exit_code == 2 and result.stdout == ""
+      expect result.stderr.starts_with("route-digest: \"baseline\", line 5: ")
+    }
+  })
+}

@@ -228,6 +228,16 @@ pub spec fn Entry.gives(self, name: Text, address: addr.Addr) -> Bool {
   name == @customer and any block in @blocks { spans(block, address) }
 }
 
+pub fn parse_name(field: Str) -> Str {
+  name = field.trim()
+  if name.is_empty() { fail BadLine { reason: "the customer has no name" } }
+  if name.char_list().any(char => char.is_unsafe_to_print()) {
+    fail BadLine { reason: "the name {name} has a control character" }
+  }
+
+  name
+}
+
 pub fn parse_entry(line: Str) -> Entry {
   // The customer and the address are the first two fields, and each word of the third is a block.
   claim if succeeds {
@@ -246,12 +256,7 @@ pub fn parse_entry(line: Str) -> Entry {
   [name_field, address_field, blocks_field] = line.split('|').list()
     else fail BadLine { reason: "expected NAME | ADDRESS | BLOCKS" }
 
-  name = name_field.trim()
-  if name.is_empty() { fail BadLine { reason: "the customer has no name" } }
-  if name.char_list().any(char => char.is_unsafe_to_print()) {
-    fail BadLine { reason: "the name {name} has a control character" }
-  }
-
+  name = parse_name(name_field)
   address = smtp.Address.parse(address_field.trim())
     else fail BadLine { reason: "{address_field.trim()} isn't a mail address" }
   words = blocks_field.words().list()
