@@ -1,4 +1,5 @@
-// Which changes to one prefix's route are reported. A route is none if its dump lacks the prefix.
+// Which changes to one prefix's route are reported, and what's remembered of it afterward. A route
+// is none if its dump lacks the prefix.
 import ./community { Community }
 import ./route { Route }
 
@@ -87,4 +88,106 @@ pub fn persistent_changes(
 
   differences(baseline, first, own_blackholes)
     .intersection(differences(baseline, second, own_blackholes))
+}
+
+fn with_changes(route: Route, changes: Set<Change>) -> Route {
+  var changed = route
+  for change in changes {
+    match change {
+      :prepends(_, after) => changed.prepends = after
+      :added(community) => changed.communities.add(community)
+      :removed(community) => changed.communities.swap_remove(community)
+      :blackholed => {}
+    }
+  }
+
+  changed
+}
+
+// Whether a prefix that both later dumps have is left with this community, blackholes aside.
+spec fn keeps(baseline: Route?, first: Route, second: Route, community: Community) -> Bool {
+  if baseline is some(was) and was.communities.has(community) {
+    first.communities.has(community) or second.communities.has(community)
+  } else {
+    first.communities.has(community) and second.communities.has(community)
+  }
+}
+
+spec fn is_mark(community: Community, own_blackholes: [Community]) -> Bool {
+  community == :standard(65535, 666) or own_blackholes.has(community)
+}
+
+// Returns the route for a customer's next baseline. `was_mailed` is whether their mail was sent.
+pub fn next_route(
+  baseline: Route?,
+  first: Route?,
+  second: Route?,
+  own_blackholes: [Community],
+  was_mailed: Bool,
+) -> Route? {
+  // A change that was mailed isn't due again, one that wasn't still is, and no other becomes due.
+  claim every change: Change {
+    (shows(result, first, change, own_blackholes) and shows(result, second, change, own_blackholes))
+      == (not was_mailed
+        and shows(baseline, first, change, own_blackholes)
+        and shows(baseline, second, change, own_blackholes))
+  }
+
+  spec is_owed = not was_mailed and any change: Change {
+    shows(baseline, first, change, own_blackholes)
+      and shows(baseline, second, change, own_blackholes)
+  }
+
+  claim if first is none and second is none { result is none }
+  claim if is_owed or (first is none) != (second is none) { identical(result, baseline) }
+
+  // Otherwise the route moves only as far as both later dumps agree, and stays blackholed if both
+  // blackhole it.
+  claim if not is_owed and first is some(one) and second is some(two) {
+    needs_mark = has_blackhole(first, own_blackholes)
+      and has_blackhole(second, own_blackholes)
+      and not any mark: Community {
+        is_mark(mark, own_blackholes) and keeps(baseline, one, two, mark)
+      }
+
+    result is some(next)
+      and next.prepends
+        == (if baseline is some(was) and one.prepends != two.prepends {
+          was.prepends
+        } else {
+          one.prepends
+        })
+      and every community: Community {
+        next.communities.has(community)
+          == (keeps(baseline, one, two, community)
+            or (needs_mark
+              and is_mark(community, own_blackholes)
+              and one.communities.has(community)))
+      }
+  }
+
+  if first is none and second is none { return none }
+  some(one) = first else return baseline
+  some(two) = second else return baseline
+  changes = persistent_changes(baseline, first, second, own_blackholes)
+  if not was_mailed and not changes.is_empty() { return baseline }
+
+  var next = match baseline {
+    some(was) => with_changes(was, changes)
+    none => Route {
+      prepends: one.prepends,
+      communities: one.communities.intersection(two.communities),
+    }
+  }
+
+  // The dumps may blackhole it with different communities, and it mustn't be news again.
+  if is_blackholed(one, own_blackholes)
+      and is_blackholed(two, own_blackholes)
+      and not is_blackholed(next, own_blackholes) {
+    next.communities.add_all(
+      one.communities.filter(mark => mark == well_known_blackhole or own_blackholes.has(mark))
+    )
+  }
+
+  next
 }
