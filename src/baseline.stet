@@ -5,9 +5,10 @@
 //     192.0.2.66/32 | 64496 | 65535:666 | Acme Corp
 //     # end of baseline
 import addr { Net }
+import io
 import ./digest { Dump }
 import ./register { Register, parse_name }
-import ./route { BadLine, Route, parse_line }
+import ./route { BadLine, Route, format_line, parse_line }
 
 pub type Form = plain | written
 
@@ -107,4 +108,47 @@ pub spec fn Baseline.has_named_route_of(self, line: Str, register: Register) -> 
   parse_named_line(line) returns given
     and (not register.covers(given.customer, given.prefix)
       or @named_route(given.customer, given.prefix) == given.route)
+}
+
+pub spec fn Baseline.mentions(self, prefix: Net) -> Bool {
+  @unnamed.routes.has(prefix) or @named.has(prefix)
+}
+
+// Gives each of a prefix's owners their route, if they have one. They're named only if they differ.
+pub fn Baseline.add_routes(
+  edit self,
+  prefix: Net,
+  owners: Set<Text>,
+  take routes: Map<Text, Route>,
+) {
+  proved require not @mentions(prefix)
+  claim every owner in owners { @route_for(owner, prefix) == routes.get(owner) }
+
+  if routes.is_empty() { return }
+  if owners.all(owner => routes.get(owner) == routes.value_at(0)) {
+    @unnamed.routes[prefix] = routes.value_at(0)
+  } else {
+    @named[prefix] = routes
+  }
+}
+
+pub fn Baseline.write(self, register: Register, add: fn([u8]) fails io.Error) {
+  var prefixes =
+    @unnamed.routes.keys() + @named.keys().filter(prefix => not @unnamed.routes.has(prefix))
+  prefixes.sort_with((a, b) => a.is_before(b))
+
+  add("{opening_line}\n")
+  for prefix in prefixes {
+    if @unnamed.routes.get(prefix) is some(route) { add("{format_line(prefix, route)}\n") }
+    routes = @named.get(prefix) else continue
+    in_order = routes.keys().sorted_by(
+      customer => register.addresses.position(customer)
+        else panic("only customers' routes are kept")
+    )
+    for customer in in_order {
+      add("{format_line(prefix, routes[customer])} | {customer}\n")
+    }
+  }
+
+  add("{closing_line}\n")
 }

@@ -87,3 +87,14 @@ pub fn parse_line(line: Str) -> (addr.Net, Route) {
 
   (prefix, Route { prepends: prepend_count(path), communities })
 }
+
+// A route keeps only its prepend count, so its path is made of an AS number that's reserved for
+// examples (RFC 5398).
+pub fn format_line(prefix: addr.Net, route: Route) -> Text {
+  var line = "{prefix} |{" 64496".repeat(route.prepends + 1)} |"
+  for community in route.communities.keys().sorted_by(community => community.sort_key()) {
+    line.add(" {community}")
+  }
+
+  line
+}

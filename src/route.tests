@@ -59,6 +59,8 @@ test "a line reads back as it's written" (
   }
 
   path_text = path.map(word => word.text).join(" ")
+  route = Route { prepends: repeats - 1, communities: Set.of(communities) }
   expect parse_line("{prefix} | {path_text} | {communities.map(one => "{one}").join(" ")}")
-    == (prefix, Route { prepends: repeats - 1, communities: Set.of(communities) })
+    == (prefix, route)
+  expect parse_line(format_line(prefix, route)) == (prefix, route)
 }
