@@ -4,10 +4,12 @@ import io
 import settings
 import smtp
 import tls { Tls }
+import ./baseline { Baseline }
 import ./community { Community }
 import ./digest { Comparison, Dump }
 import ./input { BadInput }
 import ./letter { Letter }
+import ./next_baseline { after_mails }
 import ./register { Register }
 import ./relay { Login, Outcome, Relay, Security }
 
@@ -20,6 +22,7 @@ data Options {
   second: cli.File,  // the second later dump
   blackhole: List<Community>,  // a community that marks a blackhole, besides 65535:666
   only: List<Text>,  // leave out the other customers, as when sending again after a failure
+  next_baseline: cli.File?,  // after sending, write what each customer has been told to this file
   command: Command,
 }
 
@@ -75,14 +78,19 @@ fn read_comparison(options: Options, register: Register) -> Comparison {
   }
 }
 
-fn prepare_letters(options: Options) -> List<Letter> {
+// The letters, and what they were made from.
+data Prepared { register: Register, comparison: Comparison, letters: List<Letter> }
+
+fn prepare_letters(options: Options) -> Prepared {
   // The letters are those for the files that the options name, with none added or left out.
   claim if succeeds {
     any input.read_register(path) returned register {
       path == options.register.path() and any read_comparison(given, used) returned comparison {
         identical(given, options)
           and identical(used, register)
-          and identical(result, letter.compose_all(register, comparison, options.only))
+          and identical(result.register, register)
+          and identical(result.comparison, comparison)
+          and identical(result.letters, letter.compose_all(register, comparison, options.only))
       }
     }
   }
@@ -96,9 +104,10 @@ fn prepare_letters(options: Options) -> List<Letter> {
     fail BadInput { message: "--only names {unknown}, who isn't in the register" }
   }
 
-  letters = letter.compose_all(register, read_comparison(options, register), options.only)
+  comparison = read_comparison(options, register)
+  letters = letter.compose_all(register, comparison, options.only)
   if letters.is_empty() { Log.line("route-digest: no changes to report") }
-  letters
+  Prepared { register, comparison, letters }
 }
 
 fn preview(letters: [Letter]) -> u8 {
@@ -155,7 +164,8 @@ spec fn says(line: [u8], words: Str, mail: Letter) -> Bool {
 }
 
 // Prints each outcome before it starts the next mail, so that a run that's killed leaves a record.
-fn send_all(relay: Relay, letters: [Letter]) -> u8 {
+// Returns the exit code, and the customers whose mail was sent.
+fn send_all(relay: Relay, letters: [Letter]) -> (u8, Set<Text>) {
   // Each letter is tried, unless the relay turns out to be unusable or an outcome can't be printed.
   claim Relay.send.calls.size == letters.size
     or Relay.send returned :relay_unusable(_)
@@ -181,11 +191,17 @@ fn send_all(relay: Relay, letters: [Letter]) -> u8 {
   }
 
   // The exit code is 0 exactly if every letter was sent, and the engineer was told so.
-  claim (result == 0)
+  claim (result.0 == 0)
     == (io.write_stdout never failed
       and every Relay.send(_, _) returned outcome { outcome is :sent })
 
-  var exit_code: u8 = 0, is_relay_usable = true
+  // A customer counts as mailed exactly if the relay accepted their letter.
+  claim every customer: Text {
+    result.1.has(customer)
+      == any Relay.send(_, mail) returned outcome { outcome is :sent and mail.customer == customer }
+  }
+
+  var exit_code: u8 = 0, is_relay_usable = true, mailed = Set<Text>()
   for at, mail in letters {
     invariant if is_relay_usable {
       Relay.send.calls.size == at
@@ -195,7 +211,7 @@ fn send_all(relay: Relay, letters: [Letter]) -> u8 {
 
     outcome = if is_relay_usable { relay.send(mail) } else { Outcome.not_sent("not tried") }
     if outcome is :relay_unusable(_) { is_relay_usable = false }
-    if outcome is not :sent { exit_code = exit_not_all_sent }
+    if outcome is :sent { mailed.add(mail.customer) } else { exit_code = exit_not_all_sent }
 
     to = "{mail.customer} <{mail.address.as_str()}>"
     line = match outcome {
@@ -205,37 +221,59 @@ fn send_all(relay: Relay, letters: [Letter]) -> u8 {
     }
 
     io.write_stdout("{line}\n") catch e {
-      return io.report(exit_output_lost, "route-digest: {e}, so it stopped after {line}")
+      return (io.report(exit_output_lost, "route-digest: {e}, so it stopped after {line}"), mailed)
     }
+  }
+
+  (exit_code, mailed)
+}
+
+fn save_baseline(path: Path, register: Register, baseline: Baseline) {
+  io.save_with(path, add => baseline.write(register, add))
+}
+
+fn send(options: Options, sending: Sending) -> u8 {
+  relay = configure_relay(sending)
+  prepared = prepare_letters(options)
+  (exit_code, mailed) = send_all(relay, prepared.letters)
+
+  file = options.next_baseline else return exit_code
+  next = after_mails(prepared.register, prepared.comparison, mailed)
+  save_baseline(file.path(), prepared.register, next) catch e {
+    return io.report(
+      exit_output_lost,
+      "route-digest: the next baseline couldn't be written, so mail may be repeated: {e}",
+    )
   }
 
   exit_code
 }
 
 fn run(options: Options) -> u8 {
-  // Nothing is sent in a preview.
-  claim if options.command is :preview { Relay.send never called }
+  // Nothing is sent or saved in a preview.
+  claim if options.command is :preview { Relay.send never called and io.save_with never called }
 
   // Once its input has been found good, `send` hands on all of the letters.
   claim if succeeds and options.command is :send(_) {
     any prepare_letters(given) returned prepared {
-      identical(given, options) and any send_all(_, letters) returned code {
-        identical(letters, prepared) and code == result
+      identical(given, options) and any send_all(_, letters) returned sent {
+        identical(letters, prepared.letters)
+          and result == if save_baseline failed _ { exit_output_lost } else { sent.0 }
       }
     }
   }
 
   match options.command {
-    :preview => preview(prepare_letters(options))
-    :send(sending) => send_all(configure_relay(sending), prepare_letters(options))
+    :preview => preview(prepare_letters(options).letters)
+    :send(sending) => send(options, sending)
   }
 }
 
 // Nothing is sent until all of the input has been read and found good. Then the relay is given only
 // the letters that were prepared, in order, and none of them twice.
 claim before Relay.send(_, mail) {
-  last prepare_letters returned letters
-    and identical(letters.get(Relay.send.calls.size), some(mail))
+  last prepare_letters returned prepared
+    and identical(prepared.letters.get(Relay.send.calls.size), some(mail))
 }
 
 claim never uses network except [Relay.send, load_trust]

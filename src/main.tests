@@ -441,3 +441,108 @@ test "a second line for a prefix and a name has to agree, unless it's ignored" w
     }
   })
 }
+
+const no_changes = CommandResult { stderr: "route-digest: no changes to report\n" }
+
+test "a week of runs, with the relay down, loses no change and mails no flap" with scenarios {
+  days = [
+    """
+      192.0.2.0/24 | 64500 64496 | 64500:100
+      192.0.2.66/32 | 64500 64496 | 65535:666
+      198.51.100.0/24 | 64500 64497 | 64500:100
+      """,
+    """
+      192.0.2.0/24 | 64500 64496 | 64500:100 64500:7
+      2001:db8:b::/48 | 64500 64497 | 64500:1:20 64500:1:30
+      """,
+    """
+      192.0.2.0/24 | 64500 64496 64496 | 64500:100 64500:8
+      198.51.100.0/24 | 64500 64497 | 64500:200
+      2001:db8:b::/48 | 64500 64497 64497 | 64500:1:20 64500:1:40
+      """,
+  ]
+
+  settled = """
+    192.0.2.0/24 | 64500 64496 | 64500:100
+    192.0.2.66/32 | 64500 64496 | 65535:666
+    198.51.100.0/24 | 64500 64497 | 64500:200
+    2001:db8:b::/48 | 64500 64497 64497 | 64500:1:20 64500:1:40
+    198.51.100.128/25 | 64500 64497
+    """
+
+  acme = previewed("Acme", "1 prefix, 1 newly blackholed", "192.0.2.66/32\n  Newly blackholed")
+  swapped = "198.51.100.0/24\n  Communities added: 64500:200\n  Communities removed: 64500:100"
+  prepended = "198.51.100.128/25\n  Prepends changed from 0 to 2"
+  both = "2001:db8:b::/48\n  Prepends changed from 0 to 1\n  Communities added: 64500:1:40"
+  send = "send --from routing@provider.example --relay {mail_relay_address("smtp")}"
+  files = "--register register --next-baseline told"
+  with_example(() => {
+    set_peer("smtp", :down)
+    write_file(
+      "register",
+      """
+        Acme | noc@acme.example | 192.0.2.0/24
+        Birch | noc@birch.example | 198.51.100.0/24 2001:db8:b::/48
+
+        """,
+    )
+    for number, lines in days { write_file("day{number}", "{lines}\n") }
+    for number in [3, 4] { write_file("day{number}", "{settled} | 64500:100\n") }
+    for number in [5, 6] {
+      write_file("day{number}", "{settled} 64497 64497 | 64500:100\n")
+    }
+
+    expect run_command("{send} {files} --baseline day0 --first day1 --second day2") == no_changes
+    told = read_file("told")
+    expect told == written("""
+      192.0.2.0/24 | 64496 | 64500:100
+      198.51.100.0/24 | 64496 | 64500:100
+      2001:db8:b::/48 | 64496 | 64500:1:20
+
+      """)
+
+    midweek = "{files} --baseline told --first day3 --second day4"
+    expect run_command("preview {midweek}")
+      == CommandResult { stdout: acme + previewed("Birch", "2 prefixes", "{swapped}\n\n{both}") }
+    expect read_file("told") == told
+    expect run_command("{send} {midweek} --only Acme") == CommandResult {
+      exit_code: 1,
+      stdout: "not sent: Acme <noc@acme.example>: connection refused\n",
+    }
+
+    birch = previewed("Birch", "3 prefixes", "{swapped}\n\n{prepended}\n\n{both}")
+    expect run_command("preview --register register --baseline told --first day5 --second day6")
+      == CommandResult { stdout: acme + birch }
+  })
+}
+
+test "a second run mails only those whose mail wasn't sent in the first" with scenarios {
+  send = "{send_command()} --next-baseline baseline"
+  with_example(() => {
+    due = run_command("preview {inputs}")
+    due_to_birch = run_command("preview {inputs} --only 'Birch Net'")
+
+    set_peer("smtp", each(scenarios.PeerResponse.down, :drop, :status(550)))
+    expect run_command(send).exit_code == 1
+    expect run_command("preview {inputs}") == due
+
+    set_peer("smtp", :ok)
+    expect run_command("{send} --only 'Acme Corp'")
+      == CommandResult { stdout: "sent: Acme Corp <noc@acme.example>\n" }
+    expect run_command("preview {inputs}") == due_to_birch
+    expect run_command(send)
+      == CommandResult { stdout: "sent: Birch Net <peering@birch.example>\n" }
+    expect run_command(send) == no_changes
+  })
+}
+
+test "a preview ignores --next-baseline, and a refused run leaves it alone" with scenarios {
+  send = send_command()
+  with_example(() => {
+    next = each("baseline", "new", "second", "missing/new")
+    before = read_file(next)
+    expect run_command("preview {inputs} --next-baseline {next}") == run_command("preview {inputs}")
+    expect run_command("{send} --next-baseline {next} --only Nobody").exit_code == 2
+    expect read_file(next) == before
+  })
+}
