@@ -1,4 +1,4 @@
-// Reads the register and the dumps from their files.
+// Reads the register and the dumps from their files, and checks the files that a run is given.
 import addr
 import io
 import ./baseline { Baseline, Form, closing_line, gives, has_name, is_closing, is_opening }
@@ -176,10 +176,24 @@ fn warn_of_no_routes(path: Path) {
   Log.line("route-digest: warning: {path} has no customer's route")
 }
 
+pub fn is_same_file(a: Path, b: Path) -> Bool {
+  io.is_same_file(a, b) catch e { fail BadInput { message: "{e}" } }
+}
+
 // With one file given twice, a passing change would count as persistent, or every change be missed.
 pub fn require_different(a: Path, b: Path) {
-  is_same = io.is_same_file(a, b) catch e { fail BadInput { message: "{e}" } }
-  if is_same {
+  if is_same_file(a, b) {
     fail BadInput { message: "the same file is given for two of the dumps" }
+  }
+}
+
+type TrialOver {}
+
+// Begins a save and abandons it, which shows whether one can be made, and leaves the file as it is.
+pub fn require_savable(path: Path) {
+  io.save_with(path, _ => { fail TrialOver {} }) catch e {
+    if e is io.Error(failure) {
+      fail BadInput { message: "--next-baseline can't be written: {failure}" }
+    }
   }
 }

@@ -228,12 +228,24 @@ fn send_all(relay: Relay, letters: [Letter]) -> (u8, Set<Text>) {
   (exit_code, mailed)
 }
 
+// The next baseline may replace the baseline, but no other input.
+fn check_next_baseline(path: Path, options: Options, sending: Sending) {
+  var others: List<cli.File> = [options.register, options.first, options.second]
+  if sending.ca is some(ca) { others.push(ca) }
+  if others.any(other => input.is_same_file(path, other.path())) {
+    fail BadInput { message: "--next-baseline {path} is one of this run's other input files" }
+  }
+
+  input.require_savable(path)
+}
+
 fn save_baseline(path: Path, register: Register, baseline: Baseline) {
   io.save_with(path, add => baseline.write(register, add))
 }
 
 fn send(options: Options, sending: Sending) -> u8 {
   relay = configure_relay(sending)
+  if options.next_baseline is some(file) { check_next_baseline(file.path(), options, sending) }
   prepared = prepare_letters(options)
   (exit_code, mailed) = send_all(relay, prepared.letters)
 

@@ -546,3 +546,24 @@ test "a preview ignores --next-baseline, and a refused run leaves it alone" with
     expect read_file(next) == before
   })
 }
+
+test "nobody is mailed if the next baseline is another input, or can't be created" with scenarios {
+  send = send_command()
+  with_example(() => {
+    since = checkpoint()
+    write_file("folder/file", "")
+    for name in ["register", "first", "./second", "folder/../first"] {
+      before = read_file(name)
+      expect run_command("{send} --next-baseline {name}")
+        == refused("--next-baseline {name} is one of this run's other input files")
+      expect read_file(name) == before
+    }
+
+    for name in ["folder", "missing/next.txt", "first/next.txt"] {
+      result = run_command("{send} --next-baseline {name}")
+      expect result.exit_code == 2 and result.stdout == "" and result.stderr.contains(name)
+    }
+
+    expect since.outgoing_calls("MAIL").is_empty()
+  })
+}
