@@ -1,7 +1,8 @@
 // These tests run the real main on a simulated machine, which starts with the files in example/.
+import tasks
 import server/scenarios {
-  CommandResult, checkpoint, mail_relay_address, read_file, run_command, set_certificate_problem,
-  set_peer, write_file,
+  CommandResult, check_all_or_nothing, checkpoint, mail_relay_address, read_file, run_command,
+  set_certificate_problem, set_peer, write_file,
 }
 
 const register_file: [u8] = embed "../example/register.txt"
@@ -565,5 +566,69 @@ test "nobody is mailed if the next baseline is another input, or can't be create
     }
 
     expect since.outgoing_calls("MAIL").is_empty()
+  })
+}
+
+test "a kill, a power cut or a failing disk leaves the old baseline or the new" with scenarios {
+  // Cedar is due no mail, so there's only one new baseline. With mails, it depends on how they
+  // went.
+  send = "{send_command()} --only 'Cedar Labs'"
+  with_example(() => check_all_or_nothing("{send} --next-baseline {each("baseline", "next")}"))
+}
+
+test "a full disk leaves the baseline as it was, and the run says so" with scenarios {
+  send = send_command()
+  with_example(() => {
+    scenarios.main_host().edit_disk(disk => { disk.free_bytes = 100 })
+    expect run_command("{send} --next-baseline baseline") == CommandResult {
+      exit_code: 3,
+      stdout: "sent: Acme Corp <noc@acme.example>\nsent: Birch Net <peering@birch.example>\n",
+      stderr: "route-digest: the next baseline couldn't be written, so mail may be repeated: "
+        + "\"baseline\": the disk is full\n",
+    }
+
+    expect read_file("baseline") == baseline_file.utf8()
+  })
+}
+
+test "whatever fails, a mail that didn't arrive is still due afterward" with scenarios {
+  send = "{send_command()} --next-baseline baseline"
+  with_example(() => {
+    previews = customers.map(((name, _)) => "preview {inputs} --only '{name}'")
+    due = previews.map(preview => run_command(preview))
+
+    since = checkpoint()
+    result = simulate(() => run_command(send))
+    scenarios.power_loss()  // This may undo a save that failed, but not one that succeeded.
+    is_replaced = read_file("baseline") != baseline_file.utf8()
+    if result.exit_code <= 1 { expect is_replaced }
+    if result.exit_code == 2 {
+      expect not is_replaced and since.outgoing_calls("MAIL").is_empty()
+    }
+
+    for at, (name, address) in customers {
+      // A line that couldn't be printed is given on standard error.
+      was_sent = result.stdout.lines().has("sent: {name} <{address}>")
+        or result.stderr.contains("stopped after \"sent: {name} <{address}>\"")
+      if was_sent { expect bodies_sent(since, address).size == 1 }
+      expect run_command(previews[at])
+        == if was_sent and is_replaced { no_changes } else { due[at] }
+    }
+  })
+}
+
+test "two runs at once leave one's whole baseline" with scenarios {
+  send = send_command()
+  with_example(() => {
+    commands = customers.map(((name, _)) => "{send} --next-baseline next --only '{name}'")
+    alone = commands.map(command => {
+      expect run_command(command).exit_code == 0
+      read_file("next")
+    })
+
+    write_file("next", "")
+    results = simulate(only: [], () => tasks.map(commands, command => run_command(command)))
+    expect results.all(result => result.exit_code == 0)
+    expect alone.has(read_file("next"))
   })
 }

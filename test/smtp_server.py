@@ -68,14 +68,14 @@ class Relay:
                 self.mails += [(recipient, mail) for recipient in recipients]
                 self.answer(connection, f"END {recipients[0]}", "250 queued")
 
-    def send(self, *options, stdout=subprocess.PIPE):
+    def send(self, *options, stdout=subprocess.PIPE, stderr=subprocess.PIPE, **process):
         """Returns the exit code, and each customer's outcome."""
         self.run = subprocess.run(
             [os.environ["PROGRAM"], "send", "--from", "routing@provider.example",
              "--relay", f"127.0.0.1:{self.listener.getsockname()[1]}",
              "--register", "register", "--baseline", "baseline",
              "--first", "first", "--second", "second", *options],
-            stdout=stdout, stderr=subprocess.PIPE, encoding="utf-8", timeout=120)
+            stdout=stdout, stderr=stderr, encoding="utf-8", timeout=120, **process)
         lines = (self.run.stdout or "").splitlines()
         return self.run.returncode, [line.split(":")[0] for line in lines]
 
