@@ -1,6 +1,7 @@
 #!/usr/bin/env python3
 """Compares the mails with a plain model of the spec: a preview of random dumps the size of the
-Internet's routing table, and then what's previewed and delivered for a part of it."""
+Internet's routing table, the next baseline for them, and then what's previewed and delivered for a
+part of it."""
 import collections
 import itertools
 import os
@@ -72,11 +73,32 @@ def expected_lines(baseline, first, second):
     return lines
 
 
+def expected_next(baseline, first, second, was_mailed):
+    """Returns a customer's next route, as a line's path and communities, or None."""
+    if not first and not second:
+        return None
+    if not first or not second or (expected_lines(baseline, first, second) and not was_mailed):
+        if not baseline:
+            return None
+        count, kept = prepends(baseline[0]), set(baseline[1])
+    else:
+        one, two = set(first[1]), set(second[1])
+        count, kept = prepends(first[0]), one & two
+        if baseline:
+            kept |= set(baseline[1]) & (one | two)
+            if count != prepends(second[0]):
+                count = prepends(baseline[0])
+        if one & BLACKHOLES and two & BLACKHOLES and not kept & BLACKHOLES:
+            kept |= one & BLACKHOLES
+    return " ".join(["64496"] * (count + 1) + ["|"] + [c for c in COMMUNITIES if c in kept])
+
+
 # Each prefix gets one of these histories. The first is a quiet one.
 histories = [[(["64500", "64496"], ["9:1"])] * 3]
 histories += [[random_route() for _ in range(3)] for _ in range(5_000)]
 changes = ["".join(expected_lines(*history)) for history in histories]
 fields = [[route and f"{' '.join(route[0])} | {' '.join(route[1])}" for route in history] for history in histories]
+next_fields = [{was_mailed: expected_next(*history, was_mailed) for was_mailed in [False, True]} for history in histories]
 
 register, mailboxes = [], {}
 holders = collections.defaultdict(set)  # the customers who have registered each subnet
@@ -107,8 +129,9 @@ announced = [(first, size) for first in range(SUBNETS) for size in [256, 128, 64
 
 
 def write_files(networks):
-    """Writes the register, and dumps of these networks. Returns the mails that they should give."""
-    dumps, entries = [[], [], []], {name: [] for name in mailboxes}
+    """Writes the register, and dumps of these networks. Returns the mails that they should give, and
+    each prefix with its history and its owners."""
+    dumps, entries, table = [[], [], []], {name: [] for name in mailboxes}, []
     for family, network, (first, size) in itertools.product([ipv4, ipv6], networks, announced):
         prefix = prefix_text(family, network, first, size)
         is_busy = network % 3 and (size > 1 or random.random() < 0.2)
@@ -116,16 +139,17 @@ def write_files(networks):
         for dump, route in zip(dumps, fields[history]):
             if route:
                 dump.append(f"{prefix} | {route}\n")
+        owners = set.intersection(*(holders[family, network, subnet] for subnet in range(first, first + size)))
+        table.append((prefix, history, owners))
         if changes[history]:
-            subnets = range(first, first + size)
-            for name in set.intersection(*(holders[family, network, subnet] for subnet in subnets)):
+            for name in owners:
                 entries[name].append(f"\n{prefix}\n{changes[history]}")
 
     random.shuffle(dumps[1])
     for name, lines in zip(FILES, [register, *dumps]):
         with open(name, "w") as file:
             file.writelines(lines)
-    return {name: expected_mail(name, own) for name, own in entries.items() if own}
+    return {name: expected_mail(name, own) for name, own in entries.items() if own}, table
 
 
 def expected_mail(name, entries):
@@ -157,11 +181,37 @@ def check_send(mails, options):
                  for recipient, mail in relay.mails], mails)
 
 
-check_preview(write_files(range(NETWORKS)).values(), OWN_BLACKHOLE)
+def expected_baseline(table, mailed):
+    place = {name: at for at, name in enumerate(mailboxes)}
+    yield "# route-digest baseline"
+    for prefix, history, owners in table:
+        routes = {name: next_fields[history][name in mailed] for name in sorted(owners, key=place.get)}
+        if len(set(routes.values())) == 1:
+            yield from (f"{prefix} | {route}" for route in set(routes.values()) if route)
+        else:
+            yield from (f"{prefix} | {route} | {name}" for name, route in routes.items() if route)
+    yield "# end of baseline"
+
+
+def check_next_baseline(mails, table):
+    """--only leaves out most customers, and the relay refuses some of the tenants."""
+    only = list(mailboxes)[CUSTOMERS - 10:]
+    relay = Relay({"RCPT TO:<noc@t1": "550 no"})
+    options = OWN_BLACKHOLE + [word for name in only for word in ["--only", name]]
+    expect(relay.send("--tls", "off", "--next-baseline", "baseline", *options)[0], 1)
+    mailed = {name for name in only if name in mails and not mailboxes[name].startswith("noc@t1")}
+    with open("baseline") as file:
+        expect_each(file.read().splitlines(), list(expected_baseline(table, mailed)))
+    check_preview([mail for name, mail in mails.items() if name not in mailed], OWN_BLACKHOLE)
+
+
+mails, table = write_files(range(NETWORKS))
+check_preview(mails.values(), OWN_BLACKHOLE)
+check_next_baseline(mails, table)
 
 # The rest use a tenth of the table, which has all of the tenants. --only is given names out of order,
 # a repeated one, and many that have no changes.
-mails = write_files(range(NETWORKS - 210, NETWORKS))
+mails, _ = write_files(range(NETWORKS - 210, NETWORKS))
 for only in [[], random.sample(list(mailboxes), 700) + [next(iter(mails))] * 2]:
     options = OWN_BLACKHOLE + [word for name in only for word in ["--only", name]]
     wanted = [mail for name, mail in mails.items() if not only or name in only]
