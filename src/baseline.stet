@@ -123,6 +123,12 @@ pub fn Baseline.add_routes(
 ) {
   proved require not @mentions(prefix)
   claim every owner in owners { @route_for(owner, prefix) == routes.get(owner) }
+  claim if routes.is_empty() { not @mentions(prefix) }
+  claim every other: Net {
+    other == prefix
+      or (identical(@unnamed.routes.get(other), (old @unnamed).routes.get(other))
+        and identical(@named.get(other), (old @named).get(other)))
+  }
 
   if routes.is_empty() { return }
   if owners.all(owner => routes.get(owner) == routes.value_at(0)) {

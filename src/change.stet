@@ -44,6 +44,19 @@ pub spec fn shows(
   }
 }
 
+// The order of a route's communities makes no difference.
+pub proof fn equal_baselines_show_the_same(
+  a: Route?,
+  b: Route?,
+  later: Route?,
+  change: Change,
+  own_blackholes: [Community],
+) {
+  require a == b
+
+  claim shows(a, later, change, own_blackholes) == shows(b, later, change, own_blackholes)
+}
+
 fn is_blackholed(route: Route, own_blackholes: [Community]) -> Bool {
   route.communities.has(well_known_blackhole)
     or own_blackholes.any(community => route.communities.has(community))
@@ -90,18 +103,15 @@ pub fn persistent_changes(
     .intersection(differences(baseline, second, own_blackholes))
 }
 
-fn with_changes(route: Route, changes: Set<Change>) -> Route {
-  var changed = route
-  for change in changes {
-    match change {
-      :prepends(_, after) => changed.prepends = after
-      :added(community) => changed.communities.add(community)
-      :removed(community) => changed.communities.swap_remove(community)
-      :blackholed => {}
-    }
+// Returns the route with each change that both later dumps make to it.
+fn with_persistent_changes(was: Route, first: Route, second: Route) -> Route {
+  kept = was.communities.filter(
+    community => first.communities.has(community) or second.communities.has(community)
+  )
+  Route {
+    prepends: if first.prepends == second.prepends { first.prepends } else { was.prepends },
+    communities: kept.union(first.communities.intersection(second.communities)),
   }
-
-  changed
 }
 
 // Whether a prefix that both later dumps have is left with this community, blackholes aside.
@@ -115,6 +125,15 @@ spec fn keeps(baseline: Route?, first: Route, second: Route, community: Communit
 
 spec fn is_mark(community: Community, own_blackholes: [Community]) -> Bool {
   community == :standard(65535, 666) or own_blackholes.has(community)
+}
+
+fn blackhole_marks(route: Route, own_blackholes: [Community]) -> Set<Community> {
+  claim every community: Community {
+    result.has(community)
+      == (route.communities.has(community) and is_mark(community, own_blackholes))
+  }
+
+  route.communities.filter(mark => mark == well_known_blackhole or own_blackholes.has(mark))
 }
 
 // Returns the route for a customer's next baseline. `was_mailed` is whether their mail was sent.
@@ -169,24 +188,31 @@ pub fn next_route(
   if first is none and second is none { return none }
   some(one) = first else return baseline
   some(two) = second else return baseline
-  changes = persistent_changes(baseline, first, second, own_blackholes)
-  if not was_mailed and not changes.is_empty() { return baseline }
+  if not was_mailed and not persistent_changes(baseline, first, second, own_blackholes).is_empty() {
+    return baseline
+  }
 
   var next = match baseline {
-    some(was) => with_changes(was, changes)
+    some(was) => with_persistent_changes(was, one, two)
     none => Route {
       prepends: one.prepends,
       communities: one.communities.intersection(two.communities),
     }
   }
 
+  prove every community: Community {
+    next.communities.has(community) == keeps(baseline, one, two, community)
+  }
+
+  prove has_blackhole(next, own_blackholes) == any mark: Community {
+    is_mark(mark, own_blackholes) and keeps(baseline, one, two, mark)
+  }
+
   // The dumps may blackhole it with different communities, and it mustn't be news again.
   if is_blackholed(one, own_blackholes)
       and is_blackholed(two, own_blackholes)
       and not is_blackholed(next, own_blackholes) {
-    next.communities.add_all(
-      one.communities.filter(mark => mark == well_known_blackhole or own_blackholes.has(mark))
-    )
+    next.communities.add_all(blackhole_marks(one, own_blackholes))
   }
 
   next

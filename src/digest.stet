@@ -62,7 +62,7 @@ pub spec fn Comparison.persists(self, customer: Text, prefix: Net, change: Chang
   @both_show(@baseline.route_for(customer, prefix), prefix, change)
 }
 
-spec fn Comparison.both_show(self, was: Route?, prefix: Net, change: Change) -> Bool {
+pub spec fn Comparison.both_show(self, was: Route?, prefix: Net, change: Change) -> Bool {
   shows(was, @first.routes.get(prefix), change, @own_blackholes)
     and shows(was, @second.routes.get(prefix), change, @own_blackholes)
 }

@@ -33,6 +33,10 @@ fn each_entry(path: Path, is_baseline: Bool, handle: fn(Str, Form) fails BadLine
   var line_number = 1, has_entry = false, form = Form.plain, is_closed = false
   {
     while next_line(edit reader) is some(bytes) {
+      invariant (form is :written) == (is_opening returned true)
+      invariant is_closed == (last is_closing returned true)
+      invariant is_baseline or form is :plain
+
       line = bytes.trim()
       if is_baseline and line_number == 1 and is_opening(line) { form = :written }
       is_closed = is_closing(line)

@@ -244,6 +244,26 @@ fn save_baseline(path: Path, register: Register, baseline: Baseline) {
 }
 
 fn send(options: Options, sending: Sending) -> u8 {
+  // No mail goes out until the next baseline's file has passed its checks.
+  claim before send_all(_, _) {
+    options.next_baseline is none or any check_next_baseline(path, given, _) returned _ {
+      options.next_baseline?.path() == path and identical(given, options)
+    }
+  }
+
+  // Whatever became of the mails, the next baseline is saved if it was asked for. A refused run
+  // saves nothing.
+  claim (save_baseline called) == (succeeds and options.next_baseline is not none)
+
+  // It's saved after the mails, from this run's files and the customers who were really mailed.
+  claim before save_baseline(path, register, next) {
+    options.next_baseline?.path() == path
+      and last prepare_letters returned prepared
+      and last send_all returned sent
+      and identical(register, prepared.register)
+      and identical(next, after_mails(prepared.register, prepared.comparison, sent.1))
+  }
+
   relay = configure_relay(sending)
   if options.next_baseline is some(file) { check_next_baseline(file.path(), options, sending) }
   prepared = prepare_letters(options)
@@ -289,6 +309,9 @@ claim before Relay.send(_, mail) {
 }
 
 claim never uses network except [Relay.send, load_trust]
+
+// No file is changed, except by saving the next baseline or trying whether it can be saved.
+claim never uses files except [files.read, load_trust, save_baseline, input.require_savable]
 
 fn main() -> u8 {
   claim every run(_) returned exit_code { result == exit_code }
