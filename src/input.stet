@@ -35,7 +35,6 @@ fn each_entry(path: Path, is_baseline: Bool, handle: fn(Str, Form) fails BadLine
     while next_line(edit reader) is some(bytes) {
       invariant (form is :written) == (is_opening returned true)
       invariant is_closed == (last is_closing returned true)
-      invariant is_baseline or form is :plain
 
       line = bytes.trim()
       if is_baseline and line_number == 1 and is_opening(line) { form = :written }

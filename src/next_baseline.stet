@@ -115,37 +115,22 @@ pub proof fn nothing_is_lost_or_repeated(
 ) {
   require register.covers(customer, prefix)
 
+  spec was_mailed = mailed.has(customer)
   claim comparison.both_show(
     after_mails(register, comparison, mailed).route_for(customer, prefix),
     prefix,
     change,
-  ) == (not mailed.has(customer) and comparison.persists(customer, prefix, change))
+  ) == (not was_mailed and comparison.persists(customer, prefix, change))
 
   if after_mails(register, comparison, mailed) returns next {
-    prove is_next(
-      next.route_for(customer, prefix),
-      comparison,
-      customer,
-      prefix,
-      mailed.has(customer),
-    )
-    route = next_route_for(comparison, customer, prefix, mailed.has(customer))
-    prove comparison.both_show(route, prefix, change)
-      == (not mailed.has(customer) and comparison.persists(customer, prefix, change))
     kept = next.route_for(customer, prefix)
-    equal_baselines_show_the_same(
-      kept,
-      route,
-      comparison.first.routes.get(prefix),
-      change,
-      comparison.own_blackholes,
-    )
-    equal_baselines_show_the_same(
-      kept,
-      route,
-      comparison.second.routes.get(prefix),
-      change,
-      comparison.own_blackholes,
-    )
+    prove is_next(kept, comparison, customer, prefix, was_mailed)
+
+    // `next_route` claims this of the customer's own route. What's kept may be another owner's,
+    // which is equal to it.
+    own = next_route_for(comparison, customer, prefix, was_mailed)
+    marks = comparison.own_blackholes
+    equal_baselines_show_the_same(kept, own, comparison.first.routes.get(prefix), change, marks)
+    equal_baselines_show_the_same(kept, own, comparison.second.routes.get(prefix), change, marks)
   }
 }
