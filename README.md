@@ -17,19 +17,43 @@ To send them through a relay on this machine:
 
 | Option | Meaning |
 |-|-|
+| `--next-baseline FILE` | After sending, write what each customer has been told to FILE, which may be the baseline itself. `preview` ignores it. |
 | `--blackhole COMMUNITY` | A community of your own that marks a blackhole, besides 65535:666. It can be repeated. |
 | `--only NAME` | Leave out all other customers. It can be repeated. |
 | `--tls starttls`, `implicit` or `off` | How to secure the connection. STARTTLS is required by default, and port 465 needs `implicit`. |
 | `--ca FILE` | Trust the certificates in this PEM file, in place of the system's. |
 | `--user NAME` | Log in over TLS, with the password in the environment variable SMTP_PASSWORD. |
 
-`send` prints a line for each mail, which starts with `sent`, `not sent` or `maybe sent`. `sent` means that the relay accepted the mail, and `maybe sent` that it never gave a clear answer. **Nothing is remembered between runs,** so after a failure, name the customers who still need their mail with `--only`. If a run is killed, the mail after its last line may have gone out.
+`send` prints a line for each mail, which starts with `sent`, `not sent` or `maybe sent`. `sent` means that the relay accepted the mail, and `maybe sent` that it never gave a clear answer. Without `--next-baseline`, nothing is remembered between runs, so after a failure, name the customers who still need their mail with `--only`. If a run is killed, the mail after its last line may have gone out.
 
-The exit code is 0 for success, 1 if a mail wasn't sent or is in doubt, 2 for bad input or options (nothing is sent), and 3 if the output couldn't be written. If a pipe's reader stops early, as `head` does, `preview` ends quietly with 141.
+The exit code is 0 for success, 1 if a mail wasn't sent or is in doubt, 2 for bad input or options (nothing is sent), and 3 if the output or the next baseline couldn't be written. If a pipe's reader stops early, as `head` does, `preview` ends quietly with 141.
+
+## The daily routine
+
+Once, start the baseline from a dump that customers needn't be told about:
+
+    cp dump-2027-01-05.txt told.txt
+
+Then each day, give it the two latest dumps, and have the baseline replace itself:
+
+    tmp/main send --register register.txt --baseline told.txt --next-baseline told.txt \
+      --first dump-2027-01-06.txt --second dump-2027-01-07.txt \
+      --from routing@provider.example --relay relay.provider.example:587
+
+The next baseline takes in the changes that were mailed. It's written even if some mails failed, sending stopped early or none was due. A customer whose mail failed, is in doubt or was left out by `--only` is still due those changes. So after exit code 1, run the same command again, or leave it to the next day, and no mail that was `sent` goes out again. Give the same `--blackhole` options every day, and start one run at a time.
+
+A new prefix enters the baseline once both dumps have it, and is dropped once neither does, so a blackhole that comes back is reported again. Nobody's prefixes are left out, so a newly registered customer's count as new. NOTES.md has the exact rules.
+
+**Mail is repeated in three cases:**
+- **The next baseline couldn't be written** (exit code 3). The next run on the old baseline repeats all of this run's mails.
+- **The run was killed** before it had written the next baseline. The same goes for the mails that it had sent.
+- **A mail was `maybe sent`.** It counts as not sent, so if it did arrive, that customer gets it twice.
+
+The file is always as it was or the whole new baseline. The run is refused before any mail if FILE is another of its input files, is a folder or can't be created.
 
 ## The files
 
-Blank lines, and lines that start with `#`, are skipped. A file is refused as cut short if it has no other line, or if its last line has no newline. **A cut between two lines can't be seen,** so make sure that the export has finished.
+Blank lines, and lines that start with `#`, are skipped. A file is refused as cut short if it has no other line, or if its last line has no newline. **In a dump or the register, a cut between two lines can't be seen,** so make sure that the export has finished. A prefix that's cut from both later dumps is dropped from the next baseline.
 
 A dump has a line for each IPv4 or IPv6 prefix:
 
@@ -43,22 +67,31 @@ The register has one or more lines for each customer:
     # NAME | ADDRESS | BLOCKS
     Acme Corp | noc@acme.example | 192.0.2.0/24 2001:db8:a::/48
 
-Three dumps of a million customers' routes each take about 4 seconds and 500 MB. NOTES.md lists what was assumed where the spec is silent.
+A baseline is a dump, or a file that `--next-baseline` wrote:
+
+    # route-digest baseline
+    192.0.2.0/24 | 64496 64496 | 64500:100
+    192.0.2.66/32 | 64496 | 65535:666 | Acme Corp
+    # end of baseline
+
+With that first line, it may have no routes, and it's refused as cut short unless it ends with that last line. Its paths give only the prepend count. Where customers who share a prefix differ, each who has a route gets a line with their name. Such a line holds for that customer alone, ahead of an unnamed one, and is ignored if the register doesn't give them that prefix.
+
+Three dumps of a million customers' routes each take about 4 seconds and 500 MB, or 9 seconds and 700 MB with a next baseline. NOTES.md lists the rules that the spec leaves out.
 
 ## What's proved
 
 **Reading a line.** These start from the lines that reach the parser. That all of a file's lines do is only tested.
-- A register with no customers, or a dump with no routes, is never used.
-- A line that can't be parsed is never passed over. A line that can is refused only if it gives a customer a second mail address, or a customer's prefix a different route.
+- A register with no customers, or a dump with no routes, is never used. Only a written baseline may have no routes or name a customer, and it's used only if its last line is the closing one. Recognizing its first and last lines is only tested.
+- A line that can't be parsed is never passed over. A line that can is refused only if it gives a customer a second mail address, or a customer's prefix a different route under the same name or none.
 - A customer has exactly the IP addresses in the blocks on their own lines, and the mail address on those lines.
 - A prefix is a customer's exactly if they registered every address in it, however those were cut into blocks.
-- A dump holds the route of each line that's about a customer's prefix, and no other route. No later line alters one.
+- A dump or a baseline holds the route of each line that's about a customer's prefix, and no other route. No later line alters one. A named line is kept if the prefix is that customer's, and holds for them alone, ahead of an unnamed one.
 - A route has exactly its line's communities. Reading the text of one community is only tested.
 - A path's prepend count is the number of times that the origin repeats at its end, after its first appearance. That a route gets the count for its line's path is only tested.
 
 **Choosing the mails.**
 - The register and each of the three dumps come from the file that's named for it.
-- A customer's digest lists exactly the changes that both later dumps show, on that customer's prefixes. A prefix that's new or withdrawn has no changes, except that a new one can be newly blackholed. A route that's the same as the baseline's in either later dump has no change reported.
+- A customer's digest lists exactly the changes from their own baseline that both later dumps show, on that customer's prefixes. A prefix that's new or withdrawn has no changes, except that a new one can be newly blackholed. A route that's the same as the baseline's in either later dump has no change reported.
 - Each customer who has such a change, and isn't left out by `--only`, has exactly one mail. Nobody else has any.
 - A mail has its customer's address, and is worded from their name and their digest alone. That the words say what the digest does is only tested.
 
@@ -67,7 +100,12 @@ Three dumps of a million customers' routes each take about 4 seconds and 500 MB.
 - `send` tries each prepared mail once, in order, and no other. It stops early only if an attempt reports that the relay is unusable, or an outcome can't be printed. Which failures make a relay unusable is only tested.
 - An attempt hands over that mail's subject and text at most once, with its customer's address as the only recipient.
 - Each mail gets one line, for as long as lines can be printed. It starts with `sent` exactly if the client read the relay's acceptance, and with `maybe sent` exactly if the client was given the mail's text and then read neither that nor a refusal with a code of 400 or more. Otherwise it starts with `not sent`.
-- Once the input has been accepted, `send` exits with 0 exactly if every mail was sent and its line was printed.
+- Once the input has been accepted, `send` exits with 0 exactly if every mail was sent, its line was printed, and saving the next baseline didn't fail. If that failed, it exits with 3.
+
+**The next baseline.** These are about the routes that are handed over to be written. Turning them into the file's text is only tested.
+- `send` tries to save it exactly if it was asked for and the run wasn't refused. It does so after the mails, at the path that was given, and counts a customer as mailed exactly if their mail was `sent`. `preview` never saves it.
+- Each customer's route for each prefix of theirs follows the rules in NOTES.md, from their own baseline, the later dumps and whether their own mail was sent. Nobody else's mail comes into it. Prefixes that are nobody's are left out.
+- Against the same two dumps and register, a customer who was mailed has no changes left, and any other has exactly those that they were due.
 
 ## What's checked as it runs
 
@@ -77,6 +115,8 @@ The SMTP client has to ask for its steps in the order that it documents, and a m
 
 - Splitting a file into lines, skipping comments, which lines count as malformed, and refusing a file that can't be read in full, stops partway through a line or is given twice. A simulation fails the reads, and a test cuts each file at every byte.
 - The mails' words and order, and what `preview` prints. A plain model checks the whole preview of a million-route table, with overlapping and adjacent blocks and sets in paths. For a tenth of that table, it also checks what `send` delivers, with and without `--only`.
+- The next baseline's text, and that it reads back the same. A plain model checks all of it for the million-route table, and the preview that follows. Generated runs of up to six days check that nothing is lost or repeated, and that one customer's mail doesn't affect another's.
+- That the next baseline's file is as it was or whole, and which files are refused for it. Simulations add kills, power cuts, a failing or full disk and a second run at the same time. A script tries links, closed pipes and a failed write on a real disk.
 - That the relay, the sender and the TLS setting are the ones that the options give.
 - That a mail really arrives, and that the printed outcome matches what the relay got. A scripted relay refuses, garbles, hangs up or goes silent at each turn of a session without TLS, and answers the message with every code. Simulations add network faults and kills.
 - TLS and logging in, against a simulated relay and a small real one. No provider's relay has been tried.
