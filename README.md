@@ -42,7 +42,7 @@ Then each day, give it the two latest dumps, and have the baseline replace itsel
 
 The next baseline takes in the changes that were mailed. It's written even if some mails failed, sending stopped early or none was due. A customer whose mail failed, is in doubt or was left out by `--only` is still due those changes. So after exit code 1, run the same command again, or leave it to the next day, and no mail that was `sent` goes out again. Give the same `--blackhole` options every day, and start one run at a time.
 
-A new prefix enters the baseline once both dumps have it, and is dropped once neither does, so a blackhole that comes back is reported again. Nobody's prefixes are left out, so a newly registered customer's count as new. NOTES.md has the exact rules.
+A new prefix enters the baseline once both dumps have it, and is dropped once neither does, so a blackhole that comes back is reported again. Prefixes that are nobody's are left out, so they count as new once a customer is given them. NOTES.md has the exact rules.
 
 **Mail is repeated in three cases:**
 - **The next baseline couldn't be written** (exit code 3). The next run on the old baseline repeats all of this run's mails.
@@ -74,7 +74,7 @@ A baseline is a dump, or a file that `--next-baseline` wrote:
     192.0.2.66/32 | 64496 | 65535:666 | Acme Corp
     # end of baseline
 
-With that first line, it may have no routes, and it's refused as cut short unless it ends with that last line. Its paths give only the prepend count. Where customers who share a prefix differ, each who has a route gets a line with their name. Such a line holds for that customer alone, ahead of an unnamed one, and is ignored if the register doesn't give them that prefix.
+With that first line, it may have no routes, and it's refused as cut short unless it ends with that last line. Its paths give only the prepend count. Where customers who share a prefix differ, each who has a route gets a line with their name. Such a line holds for that customer alone, ahead of an unnamed one, and is ignored if the register doesn't give them that prefix. An unnamed line holds for whoever has that prefix when it's read, including a customer who was renamed or newly given it, which spares a renamed customer old news.
 
 Three dumps of a million customers' routes each take about 4 seconds and 500 MB, or 9 seconds and 700 MB with a next baseline. NOTES.md lists the rules that the spec leaves out.
 
