@@ -57,7 +57,7 @@ pub proof fn equal_baselines_show_the_same(
   claim shows(a, later, change, own_blackholes) == shows(b, later, change, own_blackholes)
 }
 
-fn is_blackholed(route: Route, own_blackholes: [Community]) -> Bool {
+pub fn is_blackholed(route: Route, own_blackholes: [Community]) -> Bool {
   route.communities.has(well_known_blackhole)
     or own_blackholes.any(community => route.communities.has(community))
 }

@@ -1,7 +1,7 @@
 // Compares the three dumps, and sorts the changes into a digest for each customer.
 import addr { Net }
 import ./baseline { Baseline }
-import ./change { Change, persistent_changes, shows }
+import ./change { Change, is_blackholed, persistent_changes, shows }
 import ./community { Community }
 import ./register { Register }
 import ./route { BadLine, Route, parse_line }
@@ -78,6 +78,27 @@ fn Comparison.changes_from(self, was: Route?, prefix: Net) -> Set<Change> {
   claim every change: Change { result.has(change) == @both_show(was, prefix, change) }
 
   persistent_changes(was, @first.routes.get(prefix), @second.routes.get(prefix), @own_blackholes)
+}
+
+// Whether both later dumps have the prefix, and neither blackholes it.
+fn Comparison.is_carried(self, prefix: Net) -> Bool {
+  @first.routes.get(prefix) is some(one)
+    and @second.routes.get(prefix) is some(two)
+    and not is_blackholed(one, @own_blackholes)
+    and not is_blackholed(two, @own_blackholes)
+}
+
+// Returns the route that a blackholed prefix normally travels by, if the customer may be shown it.
+fn Comparison.covering_route(self, register: Register, customer: Text, prefix: Net) -> Net? {
+  for length in reverse 0..prefix.prefix_length {
+    route = Net.new(prefix.first, length) else panic("it's shorter than the prefix")
+    if @is_carried(route) {
+      // If this one reaches outside the customer's blocks, so does every shorter one.
+      return if register.is_owner(customer, route) { route } else { none }
+    }
+  }
+
+  none
 }
 
 spec fn lists(digests: Map<Text, Digest>, customer: Text, prefix: Net, change: Change) -> Bool {

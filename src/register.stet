@@ -86,6 +86,19 @@ pub fn Register.owners(self, prefix: Net) -> Set<Text> {
   owners
 }
 
+// Unlike `owners`, this takes no longer if many customers share the prefix.
+pub fn Register.is_owner(self, customer: Text, prefix: Net) -> Bool {
+  for length in 0..prefix.prefix_length + 1 {
+    if Net.new(prefix.first, length) is some(block)
+        and @holders.get(block) is some(names)
+        and names.has(customer) {
+      return true
+    }
+  }
+
+  false
+}
+
 // Returns the network that `half` is half of, and its other half. A /0 is half of nothing.
 fn whole_and_other_half(half: Net) -> (Net, Net)? {
   proved require is_network(half)

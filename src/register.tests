@@ -118,6 +118,8 @@ fn check_owners(site: Site, blocks: [(Name, Part)]) {
         .all(cell => blocks.any(((holder, block)) => holder == name and cells_in(block).has(cell)))
     )
     expect register.owners_of(site.prefix(number)) == expected.map(name => "{name.name}")
+    expect Name.all.filter(name => register.is_owner(name.name, parse_prefix(site.prefix(number))))
+      == expected
   }
 }
 
