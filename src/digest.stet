@@ -54,8 +54,8 @@ pub data Comparison {
   own_blackholes: List<Community>,
 }
 
-// One customer's changes, by prefix.
-pub data Digest { changes: Map<Net, Set<Change>> = Map() }
+// One customer's changes, and the routes that cover their new blackholes, both by prefix.
+pub data Digest { changes: Map<Net, Set<Change>> = Map(), covering_routes: Map<Net, Net> = Map() }
 
 // Whether both later dumps differ from the customer's baseline in this way.
 pub spec fn Comparison.persists(self, customer: Text, prefix: Net, change: Change) -> Bool {
@@ -139,7 +139,7 @@ pub fn Comparison.digests(self, register: Register) -> Map<Text, Digest> {
     // Finding a prefix's owners is slow, and most prefixes have no changes for anyone.
     unnamed = @baseline.unnamed.routes.get(prefix)
     if @baseline.named.has(prefix) or not @changes_from(unnamed, prefix).is_empty() {
-      @add_for_each(edit digests, register.owners(prefix), prefix)
+      @add_for_each(edit digests, register, prefix)
     }
   }
 
@@ -151,7 +151,7 @@ pub fn Comparison.digests(self, register: Register) -> Map<Text, Digest> {
   digests
 }
 
-fn Comparison.add_for_each(self, edit digests: Map<Text, Digest>, owners: Set<Text>, prefix: Net) {
+fn Comparison.add_for_each(self, edit digests: Map<Text, Digest>, register: Register, prefix: Net) {
   proved require has_no_blanks(digests)
   proved require every customer: Text, change: Change {
     not lists(digests, customer, prefix, change)
@@ -160,13 +160,14 @@ fn Comparison.add_for_each(self, edit digests: Map<Text, Digest>, owners: Set<Te
   claim has_no_blanks(digests)
   claim every customer: Text, listed: Net, change: Change {
     lists(digests, customer, listed, change)
-      == if listed == prefix and owners.has(customer) {
+      == if listed == prefix and register.covers(customer, prefix) {
         @persists(customer, prefix, change)
       } else {
         lists(old digests, customer, listed, change)
       }
   }
 
+  owners = register.owners(prefix)
   for owner in owners {
     invariant every customer: Text, listed: Net, change: Change {
       lists(digests, customer, listed, change)
@@ -178,8 +179,12 @@ fn Comparison.add_for_each(self, edit digests: Map<Text, Digest>, owners: Set<Te
     }
 
     changes = @changes_from(@baseline.route_for(owner, prefix), prefix)
-    if not changes.is_empty() {
-      digests.get_or_insert(owner, Digest {}).changes[prefix] = changes
+    if changes.is_empty() { continue }
+    edit digest = digests.get_or_insert(owner, Digest {})
+    if changes.has(:blackholed) and @covering_route(register, owner, prefix) is some(route) {
+      digest.covering_routes[prefix] = route
     }
+
+    digest.changes[prefix] = changes
   }
 }

@@ -1,4 +1,5 @@
 // Each customer's mail, in words.
+import addr { Net }
 import smtp
 import ./change { Change }
 import ./community { Community }
@@ -90,16 +91,19 @@ fn compose(customer: Str, address: smtp.Address, digest: Digest) -> Letter {
 
   var prefixes = digest.changes.keys()
   prefixes.sort_with((a, b) => a.is_before(b))
-  for prefix in prefixes { body.add("\n{prefix}\n{describe(digest.changes[prefix])}") }
+  for prefix in prefixes {
+    lines = describe(digest.changes[prefix], digest.covering_routes.get(prefix))
+    body.add("\n{prefix}\n{lines}")
+  }
 
   Letter { customer, address, subject, body }
 }
 
-fn describe(changes: Set<Change>) -> Text {
+fn describe(changes: Set<Change>, covering_route: Net?) -> Text {
   var blackhole = "", prepends = "", added = List<Community>(), removed = List<Community>()
   for change in changes {
     match change {
-      :blackholed => blackhole = "  Newly blackholed\n"
+      :blackholed => blackhole = blackhole_lines(covering_route)
       :prepends(before, after) => prepends = "  Prepends changed from {before} to {after}\n"
       :added(community) => added.push(community)
       :removed(community) => removed.push(community)
@@ -107,6 +111,12 @@ fn describe(changes: Set<Change>) -> Text {
   }
 
   "{blackhole}{prepends}{community_line("added", added)}{community_line("removed", removed)}"
+}
+
+fn blackhole_lines(covering_route: Net?) -> Text {
+  var lines = "  Newly blackholed\n"
+  if covering_route is some(route) { lines.add("  Covering route: {route}\n") }
+  lines
 }
 
 fn community_line(verb: Str, communities: [Community]) -> Text {

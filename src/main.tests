@@ -19,6 +19,8 @@ const introduction = """
   report. Each change below was seen in both of our latest route dumps.
   """
 
+const covered = "192.0.2.66/32\n  Newly blackholed\n  Covering route: 192.0.2.0/24"
+
 const cut_short = "the file ends partway through this line. If it's all there, add a newline"
 const is_empty = "is empty, or has only comments"
 
@@ -56,6 +58,7 @@ test "the example's preview" with scenarios {
 
     192.0.2.66/32
       Newly blackholed
+      Covering route: 192.0.2.0/24
 
     To: Birch Net <peering@birch.example>
     Subject: Route changes for Birch Net: 1 prefix
@@ -151,7 +154,7 @@ test "each customer with changes gets one mail, about their own prefixes" with s
     }
 
     expect since.outgoing_calls("MAIL").size == 2
-    expect since.outgoing_calls("MAIL noc@acme.example")[0].body.contains("192.0.2.66/32")
+    expect since.outgoing_calls("MAIL noc@acme.example")[0].body.replace("\r", "").contains(covered)
 
     birch = since.outgoing_calls("MAIL peering@birch.example")[0]
     expect birch.header("subject") == "Route changes for Birch Net: 1 prefix"
@@ -337,7 +340,7 @@ test "a written baseline may have no routes, and then every prefix is new" with 
     write_file("baseline", written(""))
     result = run_command("preview {inputs}")
     expect result.exit_code == 0
-    expect result.stdout.ends_with("{introduction}\n\n192.0.2.66/32\n  Newly blackholed\n\n")
+    expect result.stdout.ends_with("{introduction}\n\n{covered}\n\n")
     expect result.stderr == "route-digest: warning: baseline has no customer's route\n"
   })
 }
@@ -389,6 +392,7 @@ test "a named line holds for that customer alone, if the prefix is theirs" with 
     """
 
   changes = "192.0.2.0/25\n  Communities added: 64500:200\n\n192.0.2.66/32\n  Newly blackholed"
+    + "\n  Covering route: 192.0.2.0/25"
   with_shared_prefixes(() => {
     write_file("baseline", written(lines))
     expect run_command("preview {inputs}")
@@ -471,7 +475,7 @@ test "a week of runs, with the relay down, loses no change and mails no flap" wi
     198.51.100.128/25 | 64500 64497
     """
 
-  acme = previewed("Acme", "1 prefix, 1 newly blackholed", "192.0.2.66/32\n  Newly blackholed")
+  acme = previewed("Acme", "1 prefix, 1 newly blackholed", covered)
   swapped = "198.51.100.0/24\n  Communities added: 64500:200\n  Communities removed: 64500:100"
   prepended = "198.51.100.128/25\n  Prepends changed from 0 to 2"
   both = "2001:db8:b::/48\n  Prepends changed from 0 to 1\n  Communities added: 64500:1:40"

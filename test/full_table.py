@@ -73,6 +73,10 @@ def expected_lines(baseline, first, second):
     return lines
 
 
+def can_cover(_baseline, first, second):
+    return first and second and not BLACKHOLES & {*first[1], *second[1]}
+
+
 def expected_next(baseline, first, second, was_mailed):
     """Returns a customer's next route, as a line's path and communities, or None."""
     if not first and not second:
@@ -128,10 +132,20 @@ for tenant in range(TENANTS):
 announced = [(first, size) for first in range(SUBNETS) for size in [256, 128, 64, 1] if first % size == 0]
 
 
+def with_covering_route(lines, name, subnet, earlier):
+    """A prefix comes after all that contain it, and those are the earlier ones that have its first subnet."""
+    around = [(size, prefix) for size, first, prefix, owners in earlier
+              if first <= subnet < first + size and name in owners]
+    if not around:
+        return lines
+    return lines.replace("  Newly blackholed\n", f"  Newly blackholed\n  Covering route: {min(around)[1]}\n")
+
+
 def write_files(networks):
     """Writes the register, and dumps of these networks. Returns the mails that they should give, and
     each prefix with its history and its owners."""
     dumps, entries, table = [[], [], []], {name: [] for name in mailboxes}, []
+    carried = collections.defaultdict(list)  # each network's routes so far that can cover another
     for family, network, (first, size) in itertools.product([ipv4, ipv6], networks, announced):
         prefix = prefix_text(family, network, first, size)
         is_busy = network % 3 and (size > 1 or random.random() < 0.2)
@@ -143,7 +157,10 @@ def write_files(networks):
         table.append((prefix, history, owners))
         if changes[history]:
             for name in owners:
-                entries[name].append(f"\n{prefix}\n{changes[history]}")
+                lines = with_covering_route(changes[history], name, first, carried[family, network])
+                entries[name].append(f"\n{prefix}\n{lines}")
+        if can_cover(*histories[history]):
+            carried[family, network].append((size, first, prefix, owners))
 
     random.shuffle(dumps[1])
     for name, lines in zip(FILES, [register, *dumps]):
