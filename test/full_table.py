@@ -3,6 +3,7 @@
 Internet's routing table, the next baseline for them, and then what's previewed and delivered for a
 part of it."""
 import collections
+import gc
 import itertools
 import os
 import random
@@ -24,6 +25,7 @@ INTRODUCTION = """The routes that we carry for your prefixes have changed since 
 report. Each change below was seen in both of our latest route dumps.
 """
 random.seed(1)
+gc.disable()  # The model's millions of objects have no cycles, and searching them is slow.
 
 
 def ipv4(network, subnet):
@@ -159,7 +161,7 @@ def write_files(networks):
             for name in owners:
                 lines = with_covering_route(changes[history], name, first, carried[family, network])
                 entries[name].append(f"\n{prefix}\n{lines}")
-        if can_cover(*histories[history]):
+        if size > 1 and can_cover(*histories[history]):
             carried[family, network].append((size, first, prefix, owners))
 
     random.shuffle(dumps[1])
