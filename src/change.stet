@@ -12,7 +12,7 @@ pub type Change =
 // Every network's blackhole community (RFC 7999). A provider may have others of its own.
 const well_known_blackhole = Community.standard(65535, 666)
 
-spec fn has_blackhole(route: Route?, own_blackholes: [Community]) -> Bool {
+pub spec fn has_blackhole(route: Route?, own_blackholes: [Community]) -> Bool {
   route is some(present)
     and (present.communities.has(:standard(65535, 666))
       or any community in own_blackholes { present.communities.has(community) })

@@ -1,9 +1,9 @@
 // Compares the three dumps, and sorts the changes into a digest for each customer.
 import addr { Net }
 import ./baseline { Baseline }
-import ./change { Change, is_blackholed, persistent_changes, shows }
+import ./change { Change, has_blackhole, is_blackholed, persistent_changes, shows }
 import ./community { Community }
-import ./register { Register }
+import ./register { Register, is_network, only_block_of_its_length }
 import ./route { BadLine, Route, parse_line }
 
 pub data Dump { routes: Map<Net, Route> = Map() }
@@ -80,6 +80,29 @@ fn Comparison.changes_from(self, was: Route?, prefix: Net) -> Set<Change> {
   persistent_changes(was, @first.routes.get(prefix), @second.routes.get(prefix), @own_blackholes)
 }
 
+spec fn Comparison.can_cover(self, route: Net, prefix: Net) -> Bool {
+  is_network(route)
+    and route.prefix_length < prefix.prefix_length
+    and route.contains_net(prefix)
+    and @first.routes.has(route)
+    and @second.routes.has(route)
+    and not has_blackhole(@first.routes.get(route), @own_blackholes)
+    and not has_blackhole(@second.routes.get(route), @own_blackholes)
+}
+
+// Whether this is the longest route that can cover the prefix, and is inside the customer's blocks.
+spec fn Comparison.is_covering_route(
+  self,
+  register: Register,
+  customer: Text,
+  prefix: Net,
+  route: Net,
+) -> Bool {
+  @can_cover(route, prefix) and register.covers(customer, route) and every other: Net {
+    if @can_cover(other, prefix) { other.prefix_length <= route.prefix_length }
+  }
+}
+
 // Whether both later dumps have the prefix, and neither blackholes it.
 fn Comparison.is_carried(self, prefix: Net) -> Bool {
   @first.routes.get(prefix) is some(one)
@@ -90,8 +113,22 @@ fn Comparison.is_carried(self, prefix: Net) -> Bool {
 
 // Returns the route that a blackholed prefix normally travels by, if the customer may be shown it.
 fn Comparison.covering_route(self, register: Register, customer: Text, prefix: Net) -> Net? {
+  claim every route: Net {
+    (result == route) == @is_covering_route(register, customer, prefix, route)
+  }
+
   for length in reverse 0..prefix.prefix_length {
+    invariant every other: Net {
+      if @can_cover(other, prefix) { other.prefix_length < length }
+    }
+
     route = Net.new(prefix.first, length) else panic("it's shorter than the prefix")
+    prove every other: Net {
+      if @can_cover(other, prefix) and other.prefix_length == length { other == route }
+    } by {
+      if @can_cover(other, prefix) { only_block_of_its_length(other, prefix) }
+    }
+
     if @is_carried(route) {
       // If this one reaches outside the customer's blocks, so does every shorter one.
       return if register.is_owner(customer, route) { route } else { none }
@@ -105,6 +142,23 @@ spec fn lists(digests: Map<Text, Digest>, customer: Text, prefix: Net, change: C
   digests.get(customer) is some(digest)
     and digest.changes.get(prefix) is some(changes)
     and changes.has(change)
+}
+
+spec fn named_route(digests: Map<Text, Digest>, customer: Text, prefix: Net) -> Net? {
+  if digests.get(customer) is some(digest) { digest.covering_routes.get(prefix) } else { none }
+}
+
+// Whether each new blackhole has its covering route, and nothing else has one.
+spec fn Comparison.has_covering_routes(
+  self,
+  register: Register,
+  digests: Map<Text, Digest>,
+) -> Bool {
+  every customer: Text, prefix: Net, route: Net {
+    (named_route(digests, customer, prefix) == route)
+      == (lists(digests, customer, prefix, :blackholed)
+        and @is_covering_route(register, customer, prefix, route))
+  }
 }
 
 spec fn has_no_blanks(digests: Map<Text, Digest>) -> Bool {
@@ -125,10 +179,26 @@ pub fn Comparison.digests(self, register: Register) -> Map<Text, Digest> {
   claim has_no_blanks(result)
   claim every customer: Text { result.has(customer) == @affects(register, customer) }
 
+  claim @has_covering_routes(register, result)
+
+  // Nobody is shown a route that isn't theirs, or told to count on one that's gone or blackholed.
+  claim every customer: Text, prefix: Net {
+    if named_route(result, customer, prefix) is some(route) {
+      register.covers(customer, route)
+        and route.contains_net(prefix)
+        and route != prefix
+        and @first.routes.has(route)
+        and @second.routes.has(route)
+        and not has_blackhole(@first.routes.get(route), @own_blackholes)
+        and not has_blackhole(@second.routes.get(route), @own_blackholes)
+    }
+  }
+
   var digests = Map<Text, Digest>()
 
   // A prefix that the first dump lacks can't have a change that persists.
   for prefix, _ in @first.routes {
+    invariant @has_covering_routes(register, digests)
     invariant every customer: Text, listed: Net, change: Change {
       lists(digests, customer, listed, change)
         == (not _rest.has(listed)
@@ -152,12 +222,13 @@ pub fn Comparison.digests(self, register: Register) -> Map<Text, Digest> {
 }
 
 fn Comparison.add_for_each(self, edit digests: Map<Text, Digest>, register: Register, prefix: Net) {
-  proved require has_no_blanks(digests)
+  proved require has_no_blanks(digests), @has_covering_routes(register, digests)
   proved require every customer: Text, change: Change {
     not lists(digests, customer, prefix, change)
   }
 
   claim has_no_blanks(digests)
+  claim @has_covering_routes(register, digests)
   claim every customer: Text, listed: Net, change: Change {
     lists(digests, customer, listed, change)
       == if listed == prefix and register.covers(customer, prefix) {
@@ -169,6 +240,7 @@ fn Comparison.add_for_each(self, edit digests: Map<Text, Digest>, register: Regi
 
   owners = register.owners(prefix)
   for owner in owners {
+    invariant @has_covering_routes(register, digests)
     invariant every customer: Text, listed: Net, change: Change {
       lists(digests, customer, listed, change)
         == if listed == prefix and owners.has(customer) and not _rest.has(customer) {

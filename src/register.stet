@@ -88,7 +88,21 @@ pub fn Register.owners(self, prefix: Net) -> Set<Text> {
 
 // Unlike `owners`, this takes no longer if many customers share the prefix.
 pub fn Register.is_owner(self, customer: Text, prefix: Net) -> Bool {
+  claim result == @covers(customer, prefix)
+
   for length in 0..prefix.prefix_length + 1 {
+    invariant every block, names in @holders {
+      if block.prefix_length < length and block.contains_net(prefix) { not names.has(customer) }
+    }
+
+    prove every block, _ in @holders {
+      if block.prefix_length == length and block.contains_net(prefix) {
+        Net.new(prefix.first, length) == block
+      }
+    } by {
+      if block.contains_net(prefix) { only_block_of_its_length(block, prefix) }
+    }
+
     if Net.new(prefix.first, length) is some(block)
         and @holders.get(block) is some(names)
         and names.has(customer) {

@@ -2,7 +2,7 @@
 part of register
 
 // Only one block of each length can contain a prefix, so it's enough to look that one up.
-proof fn only_block_of_its_length(block: Net, prefix: Net) {
+pub proof fn only_block_of_its_length(block: Net, prefix: Net) {
   require addr.is_network_start(block.first, block.prefix_length), block.contains_net(prefix)
 
   claim Net.new(prefix.first, block.prefix_length) == block
