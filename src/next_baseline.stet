@@ -131,6 +131,8 @@ pub proof fn nothing_is_lost_or_repeated(
     own = next_route_for(comparison, customer, prefix, was_mailed)
     marks = comparison.own_blackholes
     equal_baselines_show_the_same(kept, own, comparison.first.routes.get(prefix), change, marks)
+
+    // A change has to show in both dumps, so the second is argued alike.
     equal_baselines_show_the_same(kept, own, comparison.second.routes.get(prefix), change, marks)
   }
 }
