@@ -2,6 +2,14 @@
 
 Mails each customer the changes to the routes for their own prefixes: communities added or removed, a new prepend count, and new blackholes. It compares two later route dumps with a baseline, and reports a change only if both differ from the baseline in the same way. A customer with no changes gets no mail.
 
+A new blackhole's entry names the route that its addresses normally travel by:
+
+    192.0.2.66/32
+      Newly blackholed
+      Covering route: 192.0.2.0/24
+
+That's the longest other prefix that contains it, is in both later dumps and is blackholed in neither. The line is left out if there's none, or if that route reaches outside the customer's own blocks. A change of covering route is never news by itself.
+
 ## Running it
 
 Build it with `stet build`, which writes tmp/main. To see the mails for the files in example/:
@@ -92,8 +100,9 @@ Three dumps of a million customers' routes each take about 4 seconds and 500 MB,
 **Choosing the mails.**
 - The register and each of the three dumps come from the file that's named for it.
 - A customer's digest lists exactly the changes from their own baseline that both later dumps show, on that customer's prefixes. A prefix that's new or withdrawn has no changes, except that a new one can be newly blackholed. A route that's the same as the baseline's in either later dump has no change reported.
+- A digest has a covering route only for a new blackhole. It's the longest other prefix that contains the blackholed one, is in both later dumps and is blackholed in neither. The digest has it exactly if there is one and it's inside that customer's blocks.
 - Each customer who has such a change, and isn't left out by `--only`, has exactly one mail. Nobody else has any.
-- A mail has its customer's address, and is worded from their name and their digest alone. That the words say what the digest does is only tested.
+- A mail has its customer's address, and is worded from their name and their digest alone. That the words say what the digest does, including its covering routes, is only tested.
 
 **Sending.** These stop at Stet's SMTP client, and rely on its own claims. Carrying bytes between that client and the relay is only tested.
 - Nothing is sent by `preview`, or before every mail has been prepared.
@@ -114,7 +123,7 @@ The SMTP client has to ask for its steps in the order that it documents, and a m
 ## What's only tested
 
 - Splitting a file into lines, skipping comments, which lines count as malformed, and refusing a file that can't be read in full, stops partway through a line or is given twice. A simulation fails the reads, and a test cuts each file at every byte.
-- The mails' words and order, and what `preview` prints. A plain model checks the whole preview of a million-route table, with overlapping and adjacent blocks and sets in paths. For a tenth of that table, it also checks what `send` delivers, with and without `--only`.
+- The mails' words and order, and what `preview` prints. A plain model checks the whole preview of a million-route table, with overlapping and adjacent blocks, nested routes and sets in paths. For a tenth of that table, it also checks what `send` delivers, with and without `--only`.
 - The next baseline's text, and that it reads back the same. A plain model checks all of it for the million-route table, and the preview that follows. Generated runs of up to six days check that nothing is lost or repeated, and that one customer's mail doesn't affect another's.
 - That the next baseline's file is as it was or whole, and which files are refused for it. Simulations add kills, power cuts, a failing or full disk and a second run at the same time. A script tries links, closed pipes and a failed write on a real disk.
 - That the relay, the sender and the TLS setting are the ones that the options give.
