@@ -90,14 +90,15 @@ Three dumps of a million customers' routes each take about 4 seconds and 500 MB,
 
 **Reading a line.** These start from the lines that reach the parser. That all of a file's lines do is only tested.
 - A register with no customers, or a dump with no routes, is never used. Only a written baseline may have no routes or name a customer, and it's used only if its last line is the closing one. Recognizing its first and last lines is only tested.
-- A line that can't be parsed is never passed over. A line that can is refused only if it gives a customer a second mail address, or a customer's prefix a different route under the same name or none.
+- A line that can't be parsed is never passed over. Any other line is refused only if it contradicts an earlier one, about a customer's mail address or their route for a prefix.
 - A customer has exactly the IP addresses in the blocks on their own lines, and the mail address on those lines.
 - A prefix is a customer's exactly if they registered every address in it, however those were cut into blocks.
-- A dump or a baseline holds the route of each line that's about a customer's prefix, and no other route. No later line alters one. A named line is kept if the prefix is that customer's, and holds for them alone, ahead of an unnamed one.
+- A dump or a baseline holds the route of each line that's about a customer's prefix, and no route that isn't on one of its lines. No later line alters one.
+- A baseline's line that names a customer is kept if the prefix is theirs. It holds for them alone, ahead of an unnamed line.
 - A route has exactly its line's communities. Reading the text of one community is only tested.
 - A path's prepend count is the number of times that the origin repeats at its end, after its first appearance. That a route gets the count for its line's path is only tested.
 
-**Choosing the mails.**
+**Choosing the mails.** A customer's digest is the list of changes that their mail is written from.
 - The register and each of the three dumps come from the file that's named for it.
 - A customer's digest lists exactly the changes from their own baseline that both later dumps show, on that customer's prefixes. A prefix that's new or withdrawn has no changes, except that a new one can be newly blackholed. A route that's the same as the baseline's in either later dump has no change reported.
 - A digest has a covering route only for a new blackhole. It's the longest other prefix that contains the blackholed one, is in both later dumps and is blackholed in neither. The digest has it exactly if there is one and it's inside that customer's blocks.
@@ -109,12 +110,13 @@ Three dumps of a million customers' routes each take about 4 seconds and 500 MB,
 - `send` tries each prepared mail once, in order, and no other. It stops early only if an attempt reports that the relay is unusable, or an outcome can't be printed. Which failures make a relay unusable is only tested.
 - An attempt hands over that mail's subject and text at most once, with its customer's address as the only recipient.
 - Each mail gets one line, for as long as lines can be printed. It starts with `sent` exactly if the client read the relay's acceptance, and with `maybe sent` exactly if the client was given the mail's text and then read neither that nor a refusal with a code of 400 or more. Otherwise it starts with `not sent`.
-- Once the input has been accepted, `send` exits with 0 exactly if every mail was sent, its line was printed, and saving the next baseline didn't fail. If that failed, it exits with 3.
+- Once the input has been accepted, `send` exits with 0 exactly if every mail was sent, its line was printed, and saving the next baseline reported no failure. If it reported one, `send` exits with 3. That a failed write is always reported is only tested.
 
-**The next baseline.** These are about the routes that are handed over to be written. Turning them into the file's text is only tested.
-- `send` tries to save it exactly if it was asked for and the run wasn't refused. It does so after the mails, at the path that was given, and counts a customer as mailed exactly if their mail was `sent`. `preview` never saves it.
-- Each customer's route for each prefix of theirs follows the rules in NOTES.md, from their own baseline, the later dumps and whether their own mail was sent. Nobody else's mail comes into it. Prefixes that are nobody's are left out.
-- Against the same two dumps and register, a customer who was mailed has no changes left, and any other has exactly those that they were due.
+**The next baseline.** These are about the routes that are handed over to be written. Writing them to the file, and reading them back, are only tested.
+- `send` tries to save it exactly if it was asked for and the run wasn't refused. It does so after the mails, and counts a customer as mailed exactly if their mail was `sent`. `preview` never saves it.
+- The step that works out one route follows the rules in NOTES.md. That it's given the right routes to start from, with the two later dumps in the right order, is only tested.
+- Nobody else's mail affects a customer's routes. Prefixes that are nobody's are left out.
+- With the same two dumps, register and `--blackhole` options, a customer who was mailed has no changes left, and any other has exactly those that they were due.
 
 ## What's checked as it runs
 
