@@ -27,3 +27,38 @@ In 1 and 2, the baseline has `192.0.2.0/24 | 1 2 | 1:1`, both later dumps have `
 - README.md's 500 MB for a million routes held with one community on each. With ten, a preview took 2.2 GB, and a run with a next baseline took 2.8 GB.
 - Named lines are slow if thousands of customers share a block. With 2,000 customers on the same 100 prefixes, a preview took 12 seconds.
 - Two slips, made in a scratch copy, left the claims of the functions around them proved: swapping the later dumps in `next_route_for`, and having `save_baseline` ignore a full disk. Neither function has a claim. The committed code is right in both, and README.md now calls those jobs only tested.
+
+## 2027-01-07, at f25d810
+
+**One bug found,** on rare input. This review looked where the one above didn't.
+
+### Bug: a register that's joined from two files can mail a commented-out customer
+Each of these files starts with a byte-order mark, as some Windows editors write, and is read correctly by itself:
+
+    printf '\357\273\277Acme | noc@acme.example | 192.0.2.0/24\n' > east
+    printf '\357\273\277# Gone Ltd | noc@gone.example | 192.0.2.0/24\nBirch | noc@birch.example | 198.51.100.0/24\n' > west
+    cat east west > register
+
+The baseline has `192.0.2.0/24 | 1 2 | 1:1`, and both later dumps have `192.0.2.0/24 | 1 2 2 | 1:2`.
+
+- **The right answer:** only Acme is mailed, or the run is refused, as it is for two dumps that are joined this way. Gone Ltd's line is a comment in its own file, and still looks like one. NOTES.md says that a name can't start with `#`, and its rule 1 keeps Acme's routes from anyone else.
+- **What it did:** `send` mailed Acme's changes to noc@gone.example too, printed `sent: # Gone Ltd <noc@gone.example>` with the invisible mark before the `#`, and exited with 0 and no warning. A no-break space before the `#` does the same.
+- **It also splits a customer in two.** Make west's only line `Acme | noc@acme.example | 198.51.100.0/24`, after its mark, and give that prefix the same change. Acme should get one mail (rule 4), but got two, with one prefix in each. With `--only Acme`, they got only east's prefix, and the exit code was 0.
+
+### What was tried, on the built program
+- Every Unicode character in a name, and about 2,500 names of quotes, spaces, encoded words and great length. Each accepted name was sent, read by another mail reader, and read back from a named baseline line.
+- Joined registers and dumps, UTF-16, Latin-1 comments, other routers' notations, and 18,000 IPv6 prefixes spelled differently in the two dumps.
+- Odd options and senders, inputs through /dev/stdin, odd file names and modes for the next baseline, and an empty environment.
+- Certificate chains, a wrong host name, TLS 1.2, `--ca` against the system's roots, bad `--ca` files, and a login that isn't ASCII.
+- Relays that stall for minutes in real time, read slowly, answer early or a byte at a time, reset after accepting, or add a reply after STARTTLS. A run that's suspended for five minutes, and one whose TLS helper is killed. 3,000 mails over each kind of TLS with 64 file descriptors. No mail was wrongly called `sent` or `not sent`.
+- 200,000 customers who each share their block with one reseller, on 800,000 routes. That includes 10,000 `--only` options and a baseline of 1.6 million named lines. Each run took under 10 seconds.
+
+### For the owner to decide, worst first
+These follow the documented rules, and the review above doesn't list them.
+
+1. **A customer whose name starts with `#` is never mailed, with no warning.** `#1 Hosting | a@a.example | 192.0.2.0/24` is skipped as a comment. So is a customer's line after a comment that ends in a lone CR.
+2. **Leaving a failed mail to the next day can lose it,** though README.md offers that as an equal choice. Both dumps blackhole a /32, and the relay answers 451. If the next day's dump no longer has it, that run says "no changes to report", and the customer never hears of it. A pending change is also lost if its prefix leaves both dumps and then returns.
+3. **Older dumps mail the changes backward.** After "Prepends changed from 0 to 1" is sent, a run on two dumps from before it mails "from 1 to 0" and exits with 0. The next run mails the first change again. Rerunning an earlier day's command is enough.
+4. **A mail can look like a lifted blackhole while it's still in force.** The baseline has 65535:666, and the later dumps have 1:666 and 2:666, which `--blackhole` both names. The entry says only "Communities removed: 65535:666", which is also how a lifted one shows.
+5. **A blackhole that's wider than a customer's block isn't reported to them.** Acme holds 192.0.2.0/24, and hears nothing when both dumps blackhole 192.0.0.0/22.
+6. **A relay that trickles its reply holds up the whole run.** With a continuation line every 10 seconds, `send` was still on its second mail after 8 minutes, where a silent relay is given up on after 5. Ctrl-C during a run saves no next baseline, so the mails that were already sent go out again.
