@@ -836,3 +836,68 @@ test "an unnamed line holds for a customer who's renamed, or newly given the pre
     expect run_command("preview {inputs}") == no_changes
   })
 }
+
+// Runs a command that has to be refused, with no mail and no file changed. Returns what it says.
+fn refusal_of(command: Str) -> Text {
+  names = ["register", "baseline", "first", "second", "next"]
+  before = names.map(name => read_file(name))
+  since = checkpoint()
+  result = run_command(command)
+  expect since.outgoing_calls("MAIL").is_empty()
+  expect names.map(name => read_file(name)) == before
+  expect result.exit_code == 2 and result.stdout == ""
+  result.stderr
+}
+
+const birch_line = "Birch | noc@birch.example | 198.51.100.0/24"
+const gone_line = "# Gone Ltd | noc@gone.example | 192.0.2.0/24"
+
+const old_routes =
+  "192.0.2.0/24 | 64500 64496 | 64500:100\n198.51.100.0/24 | 64500 64497 | 64500:100"
+
+const new_routes =
+  "192.0.2.0/24 | 64500 64496 64496 | 64500:200\n198.51.100.0/24 | 64500 64497 64497 | 64500:200"
+
+const acme_changes = """
+  192.0.2.0/24
+    Prepends changed from 0 to 1
+    Communities added: 64500:200
+    Communities removed: 64500:100
+  """
+
+fn invisible_end(file: Str, code: Str) -> Text {
+  "route-digest: \"{file}\", line 2: the name starts or ends with the invisible character {code}\n"
+}
+
+test "an invisible character doesn't make a customer of a comment, or two of one" with scenarios {
+  send = "{send_command()} --next-baseline baseline"
+  with_example(() => {
+    (line, code) = each(
+      ("\u{feff}{gone_line}", "U+FEFF"),
+      ("\u{200b}{gone_line}", "U+200B"),
+      ("\u{feff}Acme | noc@acme.example | 198.51.100.0/24", "U+FEFF"),
+      ("Acme\u{a0} | noc@acme.example | 198.51.100.0/24", "U+00A0"),
+    )
+    write_inputs("\u{feff}{acme_line}\n{line}\n{birch_line}", old_routes, new_routes)
+    expect refusal_of(each(send, "preview {inputs}")) == invisible_end("register", code)
+  })
+}
+
+test "a baseline's name can't start or end with an invisible character either" with scenarios {
+  send = "{send_command()} --next-baseline baseline"
+  with_example(() => {
+    (name, code) = each(("\u{200e}Acme Corp", "U+200E"), ("Acme Corp\u{e0001}", "U+E0001"))
+    write_file("baseline", written("192.0.2.0/24 | 64496 | | {name}\n"))
+    expect refusal_of(send) == invisible_end("baseline", code)
+  })
+}
+
+test "a name may have spaces around it, and a no-break space inside" with scenarios {
+  register = "\u{feff}# NAME | ADDRESS | BLOCKS\r\n{gone_line}\r\n"
+    + "  Acme\u{a0}Corp  | noc@acme.example | 192.0.2.0/24\r"
+  expected = previewed("Acme", "1 prefix", acme_changes).replace("Acme", "Acme\u{a0}Corp")
+  with_example(() => {
+    write_inputs(register, old_routes, new_routes)
+    expect run_command("preview {inputs}") == CommandResult { stdout: expected }
+  })
+}
