@@ -7,7 +7,7 @@
 import addr { Net }
 import io
 import ./digest { Dump }
-import ./register { Register, parse_name }
+import ./register { Register, has_visible_ends, parse_name }
 import ./route { BadLine, Route, format_line, parse_line }
 
 pub type Form = plain | written
@@ -52,6 +52,8 @@ pub fn parse_named_line(line: Str) -> NamedLine {
       and parse_line(rest) returns parsed
       and identical(parsed, (result.prefix, result.route))
   }
+
+  claim if succeeds { has_visible_ends(result.customer) }
 
   (rest, some(name_field)) = line.cut_last('|')
     else fail BadLine { reason: "expected PREFIX | PATH | COMMUNITIES | NAME" }

@@ -5,6 +5,7 @@ part proofs/register
 
 import addr { Net }
 import smtp
+import unicode
 import ./route { BadLine, parse_prefix }
 
 // A customer is known by their name. `addresses` is in the register's order.
@@ -21,6 +22,9 @@ pub type Register {
   claim every _, names in @holders {
     every name in names { @addresses.has(name) }
   }
+
+  // No name can pass for a comment, or for another name, by having something invisible at an end.
+  claim every name, _ in @addresses { has_visible_ends(name) }
 
 pub fn Register.new() -> Register {
   claim result.addresses.is_empty()
@@ -255,7 +259,18 @@ pub spec fn Entry.gives(self, name: Text, address: addr.Addr) -> Bool {
   name == @customer and any block in @blocks { spans(block, address) }
 }
 
+fn is_invisible(char: Char) -> Bool { char.is_space() or unicode.is_default_ignorable(char) }
+
+pub spec fn has_visible_ends(name: Str) -> Bool {
+  name.char_list().first() is some(first)
+    and name.char_list().last() is some(last)
+    and not is_invisible(first)
+    and not is_invisible(last)
+}
+
 pub fn parse_name(field: Str) -> Str {
+  claim if succeeds { result == field.trim() and has_visible_ends(result) }
+
   name = field.trim()
   if name.is_empty() { fail BadLine { reason: "the customer has no name" } }
   if name.char_list().any(char => char.is_unsafe_to_print()) {
