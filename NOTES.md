@@ -15,6 +15,7 @@
 9. The next baseline's file is always as it was or the whole new baseline, even after a kill or a full disk. A preview or a refused run never changes it.
 10. A route that's named as covering contains the blackholed prefix, and is in both later dumps and blackholed in neither.
 11. A covering route adds one line, straight after `Newly blackholed`, and changes nothing else in any mail. It's never news by itself.
+12. No invisible character at a name's edge makes a customer of a comment, or two customers of one.
 
 ## Other rules
 - A blackhole is marked by 65535:666 (RFC 7999), or by a community that `--blackhole` names.

@@ -75,6 +75,8 @@ The register has one or more lines for each customer:
     # NAME | ADDRESS | BLOCKS
     Acme Corp | noc@acme.example | 192.0.2.0/24 2001:db8:a::/48
 
+A name, here or in a baseline, is refused if it starts or ends with a character that Unicode calls white space or default ignorable, such as a no-break space or the byte-order mark of a file that was joined on. The message gives its code, as in `U+FEFF`. Ordinary spacing around a field is fine, and so is a mark at the file's very start.
+
 A baseline is a dump, or a file that `--next-baseline` wrote:
 
     # route-digest baseline

@@ -272,8 +272,14 @@ pub fn parse_name(field: Str) -> Str {
   claim if succeeds { result == field.trim() and has_visible_ends(result) }
 
   name = field.trim()
-  if name.is_empty() { fail BadLine { reason: "the customer has no name" } }
-  if name.char_list().any(char => char.is_unsafe_to_print()) {
+  chars = name.char_list()
+  if chars.is_empty() { fail BadLine { reason: "the customer has no name" } }
+  if [chars[0], chars[chars.size - 1]].first_where(is_invisible) is some(char) {
+    code = Int(char).hex(4).upper_ascii()
+    fail BadLine { reason: "the name starts or ends with the invisible character U+{code}" }
+  }
+
+  if chars.any(char => char.is_unsafe_to_print()) {
     fail BadLine { reason: "the name {name} has a control character" }
   }
 
