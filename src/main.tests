@@ -901,3 +901,45 @@ test "a name may have spaces around it, and a no-break space inside" with scenar
     expect run_command("preview {inputs}") == CommandResult { stdout: expected }
   })
 }
+
+const nobodys_route = "203.0.113.0/24 | 64500 64499 | 64500:100"
+
+const told_routes = """
+  192.0.2.0/24 | 64496 | 64500:100
+  198.51.100.0/24 | 64496 | 64500:100
+  198.51.100.66/32 | 64496 | 65535:666
+
+  """
+
+fn no_routes_warning(file: Str) -> Text {
+  "route-digest: warning: {file} has no customer's route\n"
+}
+
+test "dumps with no customer's route don't wipe the baseline, whatever --only says" with scenarios {
+  send = send_command()
+  with_example(() => {
+    write_inputs("{acme_line}\n{birch_line}", "", nobodys_route)
+    write_file("baseline", written(told_routes))
+    warnings = no_routes_warning("first") + no_routes_warning("second")
+    options = "--next-baseline {each("baseline", "next")} {each("", "--only Acme")}"
+    expect refusal_of("{send} {options}")
+      == warnings
+        + "route-digest: --next-baseline needs a customer's route, and neither later dump has one\n"
+
+    for command in [send, "preview {inputs}", "preview {inputs} --next-baseline baseline"] {
+      expect run_command(command) == CommandResult { stderr: warnings + no_changes.stderr }
+    }
+  })
+}
+
+test "one customer's route in one later dump is enough for a next baseline" with scenarios {
+  send = "{send_command()} --next-baseline baseline"
+  with_example(() => {
+    (right, wrong) = each(("first", "second"), ("second", "first"))
+    write_inputs("{acme_line}\n{birch_line}", old_routes, nobodys_route)
+    write_file(right, "198.51.100.0/24 | 64500 64497 |\n")
+    expect run_command("{send} {each("", "--only Acme")}")
+      == CommandResult { stderr: no_routes_warning(wrong) + no_changes.stderr }
+    expect read_file("baseline") == written("198.51.100.0/24 | 64496 | 64500:100\n")
+  })
+}
