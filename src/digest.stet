@@ -47,6 +47,10 @@ pub spec fn Dump.has_route_of(self, line: Str, register: Register) -> Bool {
     and (not register.has_owner(prefix) or @routes.get(prefix) == route)
 }
 
+pub spec fn Dump.has_customers_route(self, register: Register) -> Bool {
+  any prefix, _ in @routes { register.has_owner(prefix) }
+}
+
 pub data Comparison {
   baseline: Baseline,
   first: Dump,

@@ -308,6 +308,13 @@ claim before Relay.send(_, mail) {
     and identical(prepared.letters.get(Relay.send.calls.size), some(mail))
 }
 
+// What customers were told is never replaced on the word of dumps that know nothing of them.
+claim before save_baseline(_, register, _) {
+  last prepare_letters returned prepared
+    and (prepared.comparison.first.has_customers_route(register)
+      or prepared.comparison.second.has_customers_route(register))
+}
+
 claim never uses network except [Relay.send, load_trust]
 
 // No file is changed, except by saving the next baseline or trying whether it can be saved.
