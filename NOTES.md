@@ -29,7 +29,7 @@
 - One bad line refuses the run, even if it's about nobody's prefix. A prefix needs its length, and can't have bits set past it.
 - Names are compared exactly, so `Acme` and `ACME` are two customers. A name can't start with `#`, since that makes its line a comment.
 - A customer has one mail address, which is ASCII. Customers who share one each get their own mail.
-- The same file can't be given for two of the dumps, though a copy can. A dump that has routes, but none for a customer, is accepted with a warning, which doesn't stop `send`.
+- The same file can't be given for two of the dumps, though a copy can. A dump that has routes, but none for a customer, gets a warning.
 - Mails go out in the register's order. In each, prefixes and communities are in numeric order.
 - Only a reply of 250 to 252 to the message accepts it, and only a whole 4xx or 5xx reply refuses it. Anything else leaves it in doubt, as does a relay that hangs up, or stops reading for 30 seconds, while a large mail is being written.
 - Trouble with one mail, such as a refusal of MAIL, RCPT or DATA, doesn't stop the rest, and nothing is retried. If the relay can't be reached, or refuses the session or the login, the rest aren't tried. Sending also stops if an outcome can't be printed.

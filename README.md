@@ -57,7 +57,7 @@ A new prefix enters the baseline once both dumps have it, and is dropped once ne
 - **The run was killed** before it had written the next baseline. The same goes for the mails that it had sent.
 - **A mail was `maybe sent`.** It counts as not sent, so if it did arrive, that customer gets it twice.
 
-The file is always as it was or the whole new baseline. The run is refused before any mail if FILE is another of its input files, is a folder or can't be created.
+The file is always as it was or the whole new baseline. The run is refused before any mail if FILE is another of its input files, is a folder or can't be created. It's also refused if neither later dump has any customer's route, whatever `--only` says, since that would empty the baseline. A `preview`, or a `send` without `--next-baseline`, only warns of such dumps.
 
 ## The files
 

@@ -105,6 +105,15 @@ fn prepare_letters(options: Options) -> Prepared {
   }
 
   comparison = read_comparison(options, register)
+
+  // The next baseline would be empty, and the likeliest cause is the wrong files.
+  will_save = options.command is :send(_) and options.next_baseline is not none
+  if will_save and comparison.first.routes.is_empty() and comparison.second.routes.is_empty() {
+    fail BadInput {
+      message: "--next-baseline needs a customer's route, and neither later dump has one",
+    }
+  }
+
   letters = letter.compose_all(register, comparison, options.only)
   if letters.is_empty() { Log.line("route-digest: no changes to report") }
   Prepared { register, comparison, letters }
