@@ -943,3 +943,30 @@ test "one customer's route in one later dump is enough for a next baseline" with
     expect read_file("baseline") == written("198.51.100.0/24 | 64496 | 64500:100\n")
   })
 }
+
+fn ignored_warning(count: Int, prefix: Str) -> Text {
+  "route-digest: warning: baseline has {count.with_noun("ignored line")}, whose prefix is nobody's"
+    + " or isn't the named customer's. The first is for {prefix}\n"
+}
+
+test "a register that was cut before a customer's line gets a warning" with scenarios {
+  send = "{send_command()} --next-baseline baseline"
+  with_example(() => {
+    write_inputs(acme_line, "", new_routes)
+    write_file("baseline", written(told_routes))
+    stderr = ignored_warning(2, "198.51.100.0/24")
+    expect run_command("preview {inputs}")
+      == CommandResult { stdout: previewed("Acme", "1 prefix", acme_changes), stderr }
+    expect run_command(send) == CommandResult { stdout: "sent: Acme <noc@acme.example>\n", stderr }
+    expect run_command(send) == no_changes
+  })
+}
+
+test "a renaming gets a warning, if the baseline has lines in the old name" with scenarios {
+  send = "{send_command()} --next-baseline baseline --only Acme"
+  with_shared_prefixes(() => {
+    expect run_command(send).exit_code == 0
+    write_file("register", sharers.replace("Acme", "Apex"))
+    expect run_command("preview {inputs}").stderr == ignored_warning(1, "192.0.2.66/32")
+  })
+}

@@ -65,3 +65,9 @@ os.symlink("baseline", "latest")
 expect(Relay().send("--tls", "off", "--next-baseline", "latest", "--only", "Ann"), (0, ["sent"]))
 assert os.path.islink("latest")
 expect_only_ann_told()
+
+# The warning of an ignored line is out before the first mail's outcome.
+Path("baseline").write_text(f"# route-digest baseline\n{OLD}11.0.0.0/8 | 1 |\n# end of baseline\n")
+relay = Relay()
+expect(relay.send(*OPTIONS, stderr=subprocess.STDOUT), (0, ["route-digest", "sent", "sent"]))
+assert "11.0.0.0/8" in relay.run.stdout
