@@ -1,7 +1,7 @@
 // Reads the register and the dumps from their files, and checks the files that a run is given.
 import addr
 import io
-import ./baseline { Baseline, Form, closing_line, gives, has_name, is_closing, is_opening }
+import ./baseline { Baseline, Form, closing_line, gives, has_name, is_closing, is_opening, parse_named_line }
 import ./digest { Dump }
 import ./register { Register, parse_entry }
 import ./route { BadLine, parse_line }
@@ -118,6 +118,16 @@ pub fn read_dump(path: Path, register: Register) -> Dump {
   dump
 }
 
+// Whether the register gives each line's prefix to a customer, and to the named one if there is one.
+spec fn all_lines_were_kept(register: Register) -> Bool {
+  (every Dump.add_line(_, line, _) returned _ {
+    parse_line(line) returns (prefix, _) and register.has_owner(prefix)
+  })
+    and every Baseline.add_named_line(_, line, _) returned _ {
+      parse_named_line(line) returns given and register.covers(given.customer, given.prefix)
+    }
+}
+
 pub fn read_baseline(path: Path, register: Register) -> Baseline {
   // A bad line is never passed over.
   claim if succeeds {
@@ -159,6 +169,11 @@ pub fn read_baseline(path: Path, register: Register) -> Baseline {
         any Baseline.add_named_line(_, line, _) returned _ { gives(line, customer, prefix, route) }
       }
     }
+  }
+
+  // A written baseline's line is never ignored without a warning.
+  claim if succeeds {
+    is_opening never returned true or all_lines_were_kept(register) or Log.line called
   }
 
   var baseline = Baseline {}

@@ -970,3 +970,40 @@ test "a renaming gets a warning, if the baseline has lines in the old name" with
     expect run_command("preview {inputs}").stderr == ignored_warning(1, "192.0.2.66/32")
   })
 }
+
+type Holder = ann | bo | cy
+
+table Block | prefix: Str {
+  east      | "192.0.2.0/24"
+  west      | "198.51.100.0/24"
+  six       | "2001:db8::/32"
+}
+
+test "the warning counts just the lines of a written baseline that hold for nobody" (
+  holdings: List<(Holder, Block)>,
+  lines: List<(Block, Holder?)>,
+  is_written: Bool,
+) with scenarios {
+  // Dee is always there, so that no file is without a customer's route.
+  dees_route = "10.0.0.0/8 | 1 |"
+  var register = "Dee | dee@a.example | 10.0.0.0/8"
+  for (holder, block) in holdings {
+    register.add("\n{holder.name} | {holder.name}@a.example | {block.prefix}")
+  }
+
+  var baseline = "{dees_route}\n", ignored = List<Block>()
+  for (block, named) in lines {
+    name = if is_written and named is some(holder) { "| {holder.name}" } else { "" }
+    baseline.add("{block.prefix} | 1 | {name}\n")
+    holds = holdings.any(((holder, held)) => held == block and (named is none or named == holder))
+    if is_written and not holds { ignored.push(block) }
+  }
+
+  warning = if ignored.is_empty() { "" } else { ignored_warning(ignored.size, ignored[0].prefix) }
+  command = if each(true, false) { send_command() } else { "preview {inputs}" }
+  with_example(() => {
+    write_inputs(register, baseline, dees_route)
+    if is_written { write_file("baseline", written(baseline)) }
+    expect run_command(command) == CommandResult { stderr: warning + no_changes.stderr }
+  })
+}
