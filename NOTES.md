@@ -16,6 +16,7 @@
 10. A route that's named as covering contains the blackholed prefix, and is in both later dumps and blackholed in neither.
 11. A covering route adds one line, straight after `Newly blackholed`, and changes nothing else in any mail. It's never news by itself.
 12. No invisible character at a name's edge makes a customer of a comment, or two customers of one.
+13. A written baseline's line is never ignored without a warning.
 
 ## Other rules
 - A blackhole is marked by 65535:666 (RFC 7999), or by a community that `--blackhole` names.
@@ -38,7 +39,8 @@
   - nothing, if neither later dump has it;
   - otherwise their baseline's route with the reported changes, or for a new prefix the communities that both later dumps share and the first's prepend count. If both blackhole it and no blackhole community would be left, it gets the first's.
 - A written baseline's first and last lines are taken literally, so not even a blank line may follow the last. A byte-order mark, CR LF and spaces around a line are allowed. Given as a later dump, it's read as a plain one.
-- A fourth field that the register would refuse as a name, such as an empty one, is malformed. A written baseline with no customer's route gets the same warning as a dump.
+- A fourth field that the register would refuse as a name, such as an empty one, is malformed. A written baseline with no customer's route gets the same warning as a dump, as well as any about ignored lines.
+- The count of ignored lines includes repeated ones, whatever `--only` says. An unnamed line isn't counted if its prefix is any customer's, even one who has a named line too.
 - The `--ca` file counts as an input, which the next baseline can't replace. If the next baseline's path is a link, the file that it leads to is replaced.
 - A mail that the relay accepted counts as sent in the next baseline, even if its line couldn't be printed. If the next baseline can't be written, the exit code is 3 even if a mail failed too.
 - Runs that write the same next baseline don't take turns. Each sends its own mails, and the last to finish wins.

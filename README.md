@@ -86,6 +86,8 @@ A baseline is a dump, or a file that `--next-baseline` wrote:
 
 With that first line, it may have no routes, and it's refused as cut short unless it ends with that last line. Its paths give only the prepend count. Where customers who share a prefix differ, each who has a route gets a line with their name. Such a line holds for that customer alone, ahead of an unnamed one, and is ignored if the register doesn't give them that prefix. An unnamed line holds for whoever has that prefix when it's read, including a customer who was renamed or newly given it, which spares a renamed customer old news.
 
+If a written baseline has lines that are ignored, because the prefix is nobody's or isn't the named customer's, `preview` and `send` warn in one line on standard error, before any mail. It gives their count and the prefix on the first of them. The run goes on, since a register that was cut looks like a customer who left, and the next baseline leaves those lines out. A plain dump never gets this warning.
+
 Three dumps of a million customers' routes each take about 4 seconds and 500 MB, or 9 seconds and 700 MB with a next baseline. NOTES.md lists the rules that the spec leaves out.
 
 ## What's proved

@@ -6,7 +6,7 @@
 //     # end of baseline
 import addr { Net }
 import io
-import ./digest { Dump }
+import ./digest { Dump, Fate }
 import ./register { Register, has_visible_ends, parse_name }
 import ./route { BadLine, Route, format_line, parse_line }
 
@@ -62,7 +62,7 @@ pub fn parse_named_line(line: Str) -> NamedLine {
 }
 
 // The line is checked, but it's kept only if the register gives its customer its prefix.
-pub fn Baseline.add_named_line(edit self, line: Str, register: Register) {
+pub fn Baseline.add_named_line(edit self, line: Str, register: Register) -> Fate {
   // A line is refused only if it's malformed, or contradicts an earlier one that was kept.
   claim if parse_named_line(line) returns given {
     fails
@@ -71,6 +71,15 @@ pub fn Baseline.add_named_line(edit self, line: Str, register: Register) {
         and earlier != given.route)
   } else {
     fails
+  }
+
+  claim if succeeds and parse_named_line(line) returns given {
+    result
+      == if register.covers(given.customer, given.prefix) {
+        Fate.kept
+      } else {
+        Fate.ignored(given.prefix)
+      }
   }
 
   // The route is kept for the line's customer, and no other route appears.
@@ -90,15 +99,16 @@ pub fn Baseline.add_named_line(edit self, line: Str, register: Register) {
   }
 
   NamedLine { customer, prefix, route } = parse_named_line(line)
-  if not register.owners(prefix).has(customer) { return }
+  if not register.owners(prefix).has(customer) { return :ignored(prefix) }
   if @named_route(customer, prefix) is some(earlier) {
-    if earlier == route { return }
+    if earlier == route { return :kept }
     fail BadLine {
       reason: "an earlier line gives {prefix} other communities or prepends for {customer}",
     }
   }
 
   @named.get_or_insert(prefix, Map())[customer] = route
+  :kept
 }
 
 pub spec fn gives(line: Str, customer: Text, prefix: Net, route: Route) -> Bool {

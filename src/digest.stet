@@ -8,8 +8,11 @@ import ./route { BadLine, Route, parse_line }
 
 pub data Dump { routes: Map<Net, Route> = Map() }
 
+// What became of a good line. One that's ignored holds for no customer, and this is its prefix.
+pub type Fate = kept | ignored(Net)
+
 // Every line is checked, but only customers' routes are kept, since a dump may be a full table.
-pub fn Dump.add_line(edit self, line: Str, register: Register) {
+pub fn Dump.add_line(edit self, line: Str, register: Register) -> Fate {
   // A line is refused only if it's malformed, or contradicts an earlier one for a customer's
   // prefix.
   claim if parse_line(line) returns (prefix, route) {
@@ -19,6 +22,10 @@ pub fn Dump.add_line(edit self, line: Str, register: Register) {
         and earlier != route)
   } else {
     fails
+  }
+
+  claim if succeeds and parse_line(line) returns (prefix, _) {
+    result == if register.has_owner(prefix) { Fate.kept } else { Fate.ignored(prefix) }
   }
 
   // A customer's route is kept as the line gives it, and no other route appears.
@@ -32,13 +39,14 @@ pub fn Dump.add_line(edit self, line: Str, register: Register) {
   claim every prefix, route in old @routes { identical(@routes.get(prefix), some(route)) }
 
   (prefix, route) = parse_line(line)
-  if register.owners(prefix).is_empty() { return }
+  if register.owners(prefix).is_empty() { return :ignored(prefix) }
   if @routes.get(prefix) is some(earlier) {
-    if earlier == route { return }
+    if earlier == route { return :kept }
     fail BadLine { reason: "an earlier line gives {prefix} other communities or prepends" }
   }
 
   @routes[prefix] = route
+  :kept
 }
 
 // Whether the line is well formed, and the dump has its route if that's for a customer's prefix.

@@ -10,7 +10,7 @@ fn two_customers() -> Register {
 fn dump_of(lines: [Str]) -> Dump {
   register = two_customers()
   var dump = Dump {}
-  for line in lines { dump.add_line(line, register) }
+  for line in lines { _ = dump.add_line(line, register) }
   dump
 }
 
@@ -74,8 +74,8 @@ fn covering(customer: Text, prefix: Str, first: [Str], second: [Str]) -> Text {
     own_blackholes: [:large(1, 0, 666)],
   }
 
-  for line in first { comparison.first.add_line(line, register) }
-  for line in second { comparison.second.add_line(line, register) }
+  for line in first { _ = comparison.first.add_line(line, register) }
+  for line in second { _ = comparison.second.add_line(line, register) }
   route = comparison.covering_route(register, customer, parse_prefix(prefix)) else return "none"
   "{route}"
 }

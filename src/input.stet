@@ -1,7 +1,9 @@
 // Reads the register and the dumps from their files, and checks the files that a run is given.
 import addr
 import io
-import ./baseline { Baseline, Form, closing_line, gives, has_name, is_closing, is_opening, parse_named_line }
+import ./baseline {
+  Baseline, Form, closing_line, gives, has_name, is_closing, is_opening, parse_named_line,
+}
 import ./digest { Dump }
 import ./register { Register, parse_entry }
 import ./route { BadLine, parse_line }
@@ -113,12 +115,13 @@ pub fn read_dump(path: Path, register: Register) -> Dump {
   }
 
   var dump = Dump {}
-  each_entry(path, is_baseline: false, (line, _) => dump.add_line(line, register))
+  each_entry(path, is_baseline: false, (line, _) => { _ = dump.add_line(line, register) })
   if dump.routes.is_empty() { warn_of_no_routes(path) }
   dump
 }
 
-// Whether the register gives each line's prefix to a customer, and to the named one if there is one.
+// Whether the register gives each line's prefix to a customer, and to the named one if there is
+// one.
 spec fn all_lines_were_kept(register: Register) -> Bool {
   (every Dump.add_line(_, line, _) returned _ {
     parse_line(line) returns (prefix, _) and register.has_owner(prefix)
@@ -171,22 +174,37 @@ pub fn read_baseline(path: Path, register: Register) -> Baseline {
     }
   }
 
-  // A written baseline's line is never ignored without a warning.
+  // A written baseline's line is never ignored without a warning, and nothing else causes that one.
   claim if succeeds {
-    is_opening never returned true or all_lines_were_kept(register) or Log.line called
+    (warn_of_ignored_lines called)
+      == (is_opening returned true and not all_lines_were_kept(register))
   }
 
-  var baseline = Baseline {}
+  var baseline = Baseline {}, ignored = List<addr.Net>()
   each_entry(path, is_baseline: true, (line, form) => {
-    if form is :written and has_name(line) {
+    fate = if form is :written and has_name(line) {
       baseline.add_named_line(line, register)
     } else {
       baseline.unnamed.add_line(line, register)
     }
+
+    if form is :written and fate is :ignored(prefix) { ignored.push(prefix) }
   })
 
+  if ignored.first() is some(first) { warn_of_ignored_lines(path, ignored.size, first) }
   if baseline.unnamed.routes.is_empty() and baseline.named.is_empty() { warn_of_no_routes(path) }
   baseline
+}
+
+// Each line held for a customer when it was written, so the register has changed or been cut since.
+fn warn_of_ignored_lines(path: Path, count: Int, first: addr.Net) {
+  claim Log.line.calls.size == 1
+
+  noun = if count == 1 { "line" } else { "lines" }
+  why: LogLine = "whose prefix is nobody's or isn't the named customer's"
+  Log.line(
+    "route-digest: warning: {path} has {count} ignored {noun}, {why}. The first is for {first}"
+  )
 }
 
 // The wrong dump or the wrong register would otherwise look like a quiet day.

@@ -309,6 +309,7 @@ fn written(lines: Str) -> Text { "# route-digest baseline\n{lines}# end of basel
 test "a written baseline is used only if it's whole, wherever it's cut" with scenarios {
   with_example(() => {
     from_plain = run_command("preview {inputs}")
+    expected = CommandResult { ..from_plain, stderr: ignored_warning(1, "203.0.113.128/25") }
     whole = written(baseline_file.utf8_lossy())
     for size in 1..whole.size {
       kept = whole.first_bytes(size)
@@ -322,9 +323,9 @@ test "a written baseline is used only if it's whole, wherever it's cut" with sce
     }
 
     write_file("baseline", whole)
-    expect run_command("preview {inputs}") == from_plain
+    expect run_command("preview {inputs}") == expected
     write_file("baseline", "\u{feff}{whole.replace("\n", "\r\n")}")
-    expect run_command("preview {inputs}") == from_plain
+    expect run_command("preview {inputs}") == expected
   })
 }
 
@@ -395,8 +396,10 @@ test "a named line holds for that customer alone, if the prefix is theirs" with 
     + "\n  Covering route: 192.0.2.0/25"
   with_shared_prefixes(() => {
     write_file("baseline", written(lines))
-    expect run_command("preview {inputs}")
-      == CommandResult { stdout: previewed("Birch", "2 prefixes, 1 newly blackholed", changes) }
+    expect run_command("preview {inputs}") == CommandResult {
+      stdout: previewed("Birch", "2 prefixes, 1 newly blackholed", changes),
+      stderr: ignored_warning(2, "192.0.2.0/24"),
+    }
   })
 }
 
@@ -439,7 +442,9 @@ test "a second line for a prefix and a name has to agree, unless it's ignored" w
     write_file("baseline", written("{earlier}{line}\n"))
     result = run_command("preview {inputs}")
     if is_accepted {
-      expect result == without and result.exit_code == 0
+      // Birch holds only half of the prefix, so their earlier line is ignored too.
+      stderr = ignored_warning(if line.ends_with("Acme") { 1 } else { 2 }, "192.0.2.0/24")
+      expect result == CommandResult { stdout: without.stdout, stderr }
     } else {
       expect result.exit_code == 2 and result.stdout == ""
       expect result.stderr.starts_with("route-digest: \"baseline\", line 5: ")

@@ -18,7 +18,7 @@ fn three_customers() -> Register {
 fn dump_of(lines: Str) -> Dump {
   register = three_customers()
   var dump = Dump {}
-  for line in lines.lines() { dump.add_line(line, register) }
+  for line in lines.lines() { _ = dump.add_line(line, register) }
   dump
 }
 
