@@ -1012,3 +1012,37 @@ test "the warning counts just the lines of a written baseline that hold for nobo
     expect run_command(command) == CommandResult { stderr: warning + no_changes.stderr }
   })
 }
+
+test "a second register doesn't silently replace the first" with scenarios {
+  send = "{send_command()} --next-baseline baseline"
+  with_example(() => {
+    write_inputs(acme_line, old_routes, new_routes)
+    write_file("west", "{birch_line}\n")
+    expect refusal_of("{each(send, "preview {inputs}")} --register west")
+      .contains("--register was given twice")
+  })
+}
+
+test "no option but --blackhole and --only may be repeated, even with its value" with scenarios {
+  shared = "{inputs} --next-baseline next"
+  sending = "--from routing@provider.example --relay {mail_relay_address("smtp")} --tls starttls"
+    + " --ca ca --user ann"
+  with_example(() => {
+    for option in "{shared} {sending}".words().list().chunks(2) {
+      for again in [option.join(" "), option.join("=")] {
+        expect refusal_of("send {shared} {sending} {again}").contains("{option[0]} was given twice")
+      }
+    }
+
+    for option in shared.words().list().chunks(2) {
+      for command in ["preview", "send {sending}"] {
+        expect refusal_of("{option.join(" ")} {command} {shared}")
+          .contains("{option[0]} was given twice")
+      }
+    }
+
+    lists = "--blackhole 1:1 --only 'Acme Corp'"
+    once = run_command("preview {inputs} {lists}")
+    expect once.exit_code == 0 and run_command("{lists} preview {inputs} {lists} {lists}") == once
+  })
+}
