@@ -17,6 +17,7 @@
 11. A covering route adds one line, straight after `Newly blackholed`, and changes nothing else in any mail. It's never news by itself.
 12. No invisible character at a name's edge makes a customer of a comment, or two customers of one.
 13. A written baseline's line is never ignored without a warning.
+14. A run with a bad option mails nobody and changes no file.
 
 ## Other rules
 - A blackhole is marked by 65535:666 (RFC 7999), or by a community that `--blackhole` names.

@@ -32,6 +32,8 @@ To send them through a relay on this machine:
 | `--ca FILE` | Trust the certificates in this PEM file, in place of the system's. |
 | `--user NAME` | Log in over TLS, with the password in the environment variable SMTP_PASSWORD. |
 
+Any option but `--blackhole` and `--only` is refused if it's given twice, even with the same value.
+
 `send` prints a line for each mail, which starts with `sent`, `not sent` or `maybe sent`. `sent` means that the relay accepted the mail, and `maybe sent` that it never gave a clear answer. Without `--next-baseline`, nothing is remembered between runs, so after a failure, name the customers who still need their mail with `--only`. If a run is killed, the mail after its last line may have gone out.
 
 The exit code is 0 for success, 1 if a mail wasn't sent or is in doubt, 2 for bad input or options (nothing is sent), and 3 if the output or the next baseline couldn't be written. If a pipe's reader stops early, as `head` does, `preview` ends quietly with 141.

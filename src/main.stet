@@ -332,6 +332,6 @@ claim never uses files except [files.read, load_trust, save_baseline, input.requ
 fn main() -> u8 {
   claim every run(_) returned exit_code { result == exit_code }
 
-  options = cli.read<Options>("route-digest") catch e { return cli.report(e) }
+  options = cli.read<Options>("route-digest", reject_repeats: true) catch e { return cli.report(e) }
   run(options) catch BadInput(bad) { io.report(exit_bad_input, "route-digest: {bad.message}") }
 }
