@@ -1046,3 +1046,22 @@ test "no option but --blackhole and --only may be repeated, even with its value"
     expect once.exit_code == 0 and run_command("{lists} preview {inputs} {lists} {lists}") == once
   })
 }
+
+const hidden_text =
+  "this comment has more text after a carriage return. End each line with LF or CR LF"
+
+test "a line doesn't vanish after a comment that ends in a lone carriage return" with scenarios {
+  send = "{send_command()} --next-baseline baseline"
+  with_example(() => {
+    blackhole = "# blackholes\r192.0.2.66/32 | 64500 64496 | 65535:666"
+    write_inputs(acme_line, old_routes, "{old_routes}\n{blackhole}")
+    expect refusal_of("preview {inputs}") == "route-digest: \"first\", line 3: {hidden_text}\n"
+
+    write_inputs("{acme_line}\n# west\r{birch_line}", old_routes, new_routes)
+    expect refusal_of(send) == "route-digest: \"register\", line 2: {hidden_text}\n"
+
+    write_inputs(acme_line, "", new_routes)
+    write_file("baseline", written(told_routes).replace_first("\n", "\r"))
+    expect refusal_of(send) == "route-digest: \"baseline\", line 1: {hidden_text}\n"
+  })
+}
