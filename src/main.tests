@@ -1065,3 +1065,49 @@ test "a line doesn't vanish after a comment that ends in a lone carriage return"
     expect refusal_of(send) == "route-digest: \"baseline\", line 1: {hidden_text}\n"
   })
 }
+
+type LineKind = blank | comment | entry
+
+table Ending | text: Str {
+  lf         | "\n"
+  cr_lf      | "\r\n"
+  cr         | "\r"
+}
+
+test "however lines end, none is lost: a file is read as an editor shows it, or refused" (
+  lines: List<(LineKind, Ending)>,
+) with scenarios {
+  (file, first_line, entry) = each(
+    ("register", acme_line, birch_line),
+    ("baseline", old_routes.lines()[0], old_routes.lines()[1]),
+    ("first", new_routes.lines()[0], new_routes.lines()[1]),
+    ("second", new_routes.lines()[0], new_routes.lines()[1]),
+  )
+
+  // `crowded` is the first line, counting by LF, that has two of the editor's lines with text.
+  var drawn = "{first_line}\n", shown = "{first_line}\n", has_text = false, crowded: Int? = none
+  for (kind, ending) in lines {
+    text = match kind {
+      :blank => " "
+      :comment => " # A note"
+      :entry => entry
+    }
+
+    if kind is not :blank and has_text and crowded is none { crowded = drawn.count("\n") + 1 }
+    has_text = ending is :cr and (has_text or kind is not :blank)
+    drawn.add("{text}{ending.text}")
+    shown.add("{text}\n")
+  }
+
+  with_example(() => {
+    write_inputs("{acme_line}\n{birch_line}", old_routes, new_routes)
+    write_file(file, shown)
+    expected = run_command("preview {inputs}")
+    write_file(file, "{drawn}\n")
+    if crowded is some(number) {
+      expect refusal_of("preview {inputs}").starts_with("route-digest: \"{file}\", line {number}: ")
+    } else {
+      expect run_command("preview {inputs}") == expected and expected.exit_code == 0
+    }
+  })
+}
