@@ -29,6 +29,7 @@
 - Prepend counts are compared even if the origin changed. A path that's empty or ends in a set has 0 prepends.
 - A prefix inside several customers' blocks is reported to each. One that spans a customer's adjacent blocks, as a /23 does two /24s, is theirs. IPv4-mapped IPv6 prefixes don't count as IPv4.
 - One bad line refuses the run, even if it's about nobody's prefix. A prefix needs its length, and can't have bits set past it.
+- After a carriage return in a comment, a second comment counts as more text, but ordinary spacing doesn't.
 - Names are compared exactly, so `Acme` and `ACME` are two customers. A name can't start with `#`, since that makes its line a comment.
 - A customer has one mail address, which is ASCII. Customers who share one each get their own mail.
 - The same file can't be given for two of the dumps, though a copy can. A dump that has routes, but none for a customer, gets a warning.

@@ -63,7 +63,7 @@ The file is always as it was or the whole new baseline. The run is refused befor
 
 ## The files
 
-Blank lines, and lines that start with `#`, are skipped. A file is refused as cut short if it has no other line, or if its last line has no newline. **In a dump or the register, a cut between two lines can't be seen,** so make sure that the export has finished. A prefix that's cut from both later dumps is dropped from the next baseline.
+Blank lines, and lines that start with `#`, are skipped. Lines end with LF or CR LF, and a comment that has more text after a carriage return is refused, since that may be a hidden line. A file is refused as cut short if it has no other line, or if its last line has no newline. **In a dump or the register, a cut between two lines can't be seen,** so make sure that the export has finished. A prefix that's cut from both later dumps is dropped from the next baseline.
 
 A dump has a line for each IPv4 or IPv6 prefix:
 

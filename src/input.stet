@@ -28,6 +28,15 @@ fn next_line(edit reader: io.Reader) -> List<u8>? {
   line
 }
 
+// An editor may show what follows a carriage return as a line of its own. `comment` is trimmed.
+fn require_only_comment(comment: [u8]) {
+  if comment.has('\r') {
+    fail BadLine {
+      reason: "this comment has more text after a carriage return. End each line with LF or CR LF",
+    }
+  }
+}
+
 // Skips blank lines, and comments, which start with #. A file with nothing else is refused, since
 // that's what a failed export leaves. A written baseline shows by its last line that it's whole.
 fn each_entry(path: Path, is_baseline: Bool, handle: fn(Str, Form) fails BadLine) {
@@ -41,7 +50,9 @@ fn each_entry(path: Path, is_baseline: Bool, handle: fn(Str, Form) fails BadLine
       line = bytes.trim()
       if is_baseline and line_number == 1 and is_opening(line) { form = :written }
       is_closed = is_closing(line)
-      if not line.is_empty() and not line.starts_with("#") {
+      if line.starts_with("#") {
+        require_only_comment(line)
+      } else if not line.is_empty() {
         handle(line.utf8() else fail BadLine { reason: "the line isn't UTF-8" }, form)
         has_entry = true
       }
