@@ -1111,3 +1111,15 @@ test "however lines end, none is lost: a file is read as an editor shows it, or 
     }
   })
 }
+
+fn send_from(sender: Str) -> Text {
+  "send {inputs} --next-baseline next --from={sender} --relay {mail_relay_address("smtp")}"
+}
+
+test "a sender that no mail could be sent from is refused, even if none is due" with scenarios {
+  send = send_from("routing@my_provider.example")
+  with_example(() => {
+    write_inputs(acme_line, old_routes, each(old_routes, new_routes))
+    expect refusal_of(send) == "route-digest: --from has a domain that isn't a valid host name\n"
+  })
+}
