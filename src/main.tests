@@ -1123,3 +1123,40 @@ test "a sender that no mail could be sent from is refused, even if none is due" 
     expect refusal_of(send) == "route-digest: --from has a domain that isn't a valid host name\n"
   })
 }
+
+table Piece | text: Str {
+  word      | "mail"
+  number    | "7"
+  dot       | "."
+  hyphen    | "-"
+  low_line  | "_"
+  plus      | "+"
+  literal   | "[192.0.2.1]"
+}
+
+type Pieces = List<Piece> where it.size <= 4
+
+test "a sender is refused at once, or else a working relay gets its mail" (
+  local: Pieces,
+  domain: Pieces,
+) with scenarios {
+  (name, host) = (local.map(piece => piece.text).join(""), domain.map(piece => piece.text).join(""))
+  send = send_from(each("{name}@{host}", "a{name}@a.example", "a@a{host}a.example"))
+  with_example(() => {
+    write_inputs(acme_line, old_routes, new_routes)
+    result = run_command(send)
+    write_inputs(acme_line, old_routes, old_routes)
+    if result.exit_code == 2 {
+      expect result.stderr.contains("--from") and refusal_of(send) == result.stderr
+    } else {
+      expect result == CommandResult { stdout: "sent: Acme <noc@acme.example>\n" }
+      expect run_command(send) == no_changes
+    }
+  })
+}
+
+test "an unusual sender that can work isn't refused" with scenarios {
+  longest = "{"a".repeat(63)}.@{"b".repeat(63)}.{"c".repeat(63)}.{"d".repeat(61)}"
+  send = send_from(each("no_reply@localhost", "a@[192.0.2.1]", "a@[IPv6:2001:db8::1]", longest))
+  with_example(() => { expect run_command(send).exit_code == 0 })
+}

@@ -48,6 +48,10 @@ spec fn was_refused() -> Bool {
 }
 
 pub fn Relay.send(self, letter: Letter) -> Outcome {
+  // No mail is given up on without trying the relay, so trying again could always help.
+  claim smtp.Client.new never returned none
+  claim net.connect called
+
   // The envelope and the headers name this letter's address, and no other.
   claim before smtp.Client.new(_, _, to, _) { to == [letter.address] }
   claim before smtp.Mail.write(mail, _, _, _) { carries(mail, letter) }
