@@ -32,7 +32,7 @@ To send them through a relay on this machine:
 | `--ca FILE` | Trust the certificates in this PEM file, in place of the system's. |
 | `--user NAME` | Log in over TLS, with the password in the environment variable SMTP_PASSWORD. |
 
-Any option but `--blackhole` and `--only` is refused if it's given twice, even with the same value.
+Any option but `--blackhole` and `--only` is refused if it's given twice, even with the same value. `--from` is refused if no mail could be sent from it, even when none is due. Its domain is used to greet the relay, so it has to be a valid host name, with no underscore.
 
 `send` prints a line for each mail, which starts with `sent`, `not sent` or `maybe sent`. `sent` means that the relay accepted the mail, and `maybe sent` that it never gave a clear answer. Without `--next-baseline`, nothing is remembered between runs, so after a failure, name the customers who still need their mail with `--only`. If a run is killed, the mail after its last line may have gone out.
 

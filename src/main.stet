@@ -11,7 +11,7 @@ import ./input { BadInput }
 import ./letter { Letter }
 import ./next_baseline { after_mails }
 import ./register { Register }
-import ./relay { Login, Outcome, Relay, Security }
+import ./relay { Login, Outcome, Relay, Security, Sender }
 
 // Tells each customer how the routes for their prefixes have changed. A change counts only if both
 // later dumps differ from the baseline in the same way.
@@ -134,8 +134,10 @@ fn preview(letters: [Letter]) -> u8 {
 }
 
 fn configure_relay(sending: Sending) -> Relay {
-  sender = smtp.Address.parse(sending.from)
+  address = smtp.Address.parse(sending.from)
     else fail BadInput { message: "--from isn't a mail address" }
+  sender = Sender.of(address)
+    else fail BadInput { message: "--from has a domain that isn't a valid host name" }
   Relay {
     peer: sending.relay,
     security: sending.tls,

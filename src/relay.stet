@@ -16,12 +16,20 @@ pub type Security = starttls | implicit | off
 
 pub data Login { user: Text, password: settings.Secret }
 
+// The relay is greeted with the sender's domain as this host's name, which has stricter rules.
+pub type Sender = smtp.Address
+  where smtp.Client.new(domain_of(it), it, [it], smtp.Options {}) is not none
+
+fn domain_of(address: smtp.Address) -> Str {
+  address.as_str().cut_last('@').1 else panic("an address has a domain")
+}
+
 pub data Relay {
   peer: settings.Peer,
   security: Security,
   trust: tls.TrustStore?,  // With none, the system's root certificates are used.
   login: Login?,
-  sender: smtp.Address,
+  sender: Sender,
 }
 
 pub type Outcome =
@@ -80,9 +88,8 @@ pub fn Relay.send(self, letter: Letter) -> Outcome {
     size: message.size,
   }
 
-  domain = @sender.as_str().cut_last('@').1 else panic("an address has a domain")
-  client = smtp.Client.new(domain, @sender, [letter.address], options)
-    else return :relay_unusable("{domain} can't be used as this host's name")
+  client = smtp.Client.new(domain_of(@sender), @sender, [letter.address], options)
+    else panic("a Sender's domain is a host name")
 
   var session = Session { client }
   session.run(self, message) catch e {
