@@ -32,7 +32,9 @@ pub fn Dump.add_line(edit self, line: Str, register: Register) -> Fate {
   claim if succeeds { @has_route_of(line, register) }
   claim every prefix, route in @routes {
     (old @routes).has(prefix)
-      or (parse_line(line) returns parsed and identical(parsed, (prefix, route)))
+      or (register.has_owner(prefix)
+        and parse_line(line) returns parsed
+        and identical(parsed, (prefix, route)))
   }
 
   // No line, good or bad, drops or alters a route that was already read.

@@ -37,43 +37,74 @@ fn require_only_comment(comment: [u8]) {
   }
 }
 
-// Skips blank lines, and comments, which start with #. A file with nothing else is refused, since
-// that's what a failed export leaves. A written baseline shows by its last line that it's whole.
-fn each_entry(path: Path, is_baseline: Bool, handle: fn(Str, Form) fails BadLine) {
-  var reader = io.reader(path) catch e { fail BadInput { message: "{e}" } }
-  var line_number = 1, has_entry = false, form = Form.plain, is_closed = false
+// An input file, as far as it has been read.
+type Source {
+  reader: io.Reader,
+  is_baseline: Bool,
+  line_number: Size = 0,
+  has_entry: Bool = false,
+  form: Form = :plain,
+}
+
+fn Source.open(path: Path, is_baseline: Bool) -> Source {
+  reader = io.reader(path) catch e { fail BadInput { message: "{e}" } }
+  Source { reader, is_baseline }
+}
+
+fn Source.refusal(self, bad: BadLine) -> BadInput {
+  BadInput { message: "{@reader.name}, line {@line_number}: {bad.reason}" }
+}
+
+// Returns the next line, untrimmed, that isn't blank or a comment, which starts with #. A file with
+// no such line is refused, since that's what a failed export leaves. A written baseline shows by
+// its last line that it's whole.
+fn Source.next_entry(edit self) -> Text? {
+  claim @is_baseline == old @is_baseline
+  claim (@form is :written) == ((old @form) is :written or is_opening returned true)
+
+  // Only a baseline's first line can make it a written one.
+  claim (@is_baseline and old @line_number == 0) or is_opening never called
+  claim @line_number > old @line_number
+
+  claim if succeeds and result is none {
+    if @form is :written { last is_closing returned true } else { old @has_entry }
+  }
+
+  var is_closed = false
   {
-    while next_line(edit reader) is some(bytes) {
-      invariant (form is :written) == (is_opening returned true)
+    loop {
+      invariant (@form is :written) == ((old @form) is :written or is_opening returned true)
       invariant is_closed == (last is_closing returned true)
 
+      @line_number += 1
+      bytes = next_line(edit @reader) else break
       line = bytes.trim()
-      if is_baseline and line_number == 1 and is_opening(line) { form = :written }
+      if @is_baseline and @line_number == 1 and is_opening(line) { @form = :written }
       is_closed = is_closing(line)
       if line.starts_with("#") {
         require_only_comment(line)
       } else if not line.is_empty() {
-        handle(line.utf8() else fail BadLine { reason: "the line isn't UTF-8" }, form)
-        has_entry = true
+        @has_entry = true
+        return bytes.into_text() else fail BadLine { reason: "the line isn't UTF-8" }
       }
-
-      line_number += 1
     }
   } catch e {
     fail match e {
-      BadLine(bad) => BadInput { message: "{reader.name}, line {line_number}: {bad.reason}" }
+      BadLine(bad) => @refusal(bad)
       io.Error(failure) => BadInput { message: "{failure}" }
     }
   }
 
-  match form {
-    :plain => if not has_entry {
-      fail BadInput { message: "{reader.name} is empty, or has only comments" }
+  match @form {
+    :plain => if not @has_entry {
+      fail BadInput { message: "{@reader.name} is empty, or has only comments" }
     }
     :written => if not is_closed {
-      fail BadInput { message: "{reader.name} is cut short: its last line isn't {closing_line}" }
+      fail BadInput { message: "{@reader.name} is cut short: its last line isn't {closing_line}" }
     }
   }
+
+  none
 }
 
 pub fn read_register(path: Path) -> Register {
@@ -100,8 +131,24 @@ pub fn read_register(path: Path) -> Register {
     }
   }
 
-  var register = Register.new()
-  each_entry(path, is_baseline: false, (line, _) => register.add_line(line))
+  var source = Source.open(path, is_baseline: false), register = Register.new()
+  while source.next_entry() is some(text) {
+    invariant source.form is :plain and not source.is_baseline
+    invariant not source.has_entry or Register.add_line called
+    invariant every name: Text, address: addr.Addr {
+      register.has_address(name, address)
+        == any Register.add_line(_, line) returned _ {
+          parse_entry(line) returns entry and entry.gives(name, address)
+        }
+    }
+
+    invariant every Register.add_line(_, line) returned _ {
+      parse_entry(line) returns entry and register.addresses.get(entry.customer) == entry.address
+    }
+
+    register.add_line(text) catch bad { fail source.refusal(bad) }
+  }
+
   register
 }
 
@@ -125,8 +172,18 @@ pub fn read_dump(path: Path, register: Register) -> Dump {
     }
   }
 
-  var dump = Dump {}
-  each_entry(path, is_baseline: false, (line, _) => { _ = dump.add_line(line, register) })
+  claim if succeeds {
+    every prefix, _ in result.routes { register.has_owner(prefix) }
+  }
+
+  var source = Source.open(path, is_baseline: false), dump = Dump {}
+  while source.next_entry() is some(text) {
+    invariant source.form is :plain and not source.is_baseline
+    invariant not source.has_entry or Dump.add_line called
+
+    _ = dump.add_line(text, register) catch bad { fail source.refusal(bad) }
+  }
+
   if dump.routes.is_empty() { warn_of_no_routes(path) }
   dump
 }
@@ -191,16 +248,30 @@ pub fn read_baseline(path: Path, register: Register) -> Baseline {
       == (is_opening returned true and not all_lines_were_kept(register))
   }
 
+  var source = Source.open(path, is_baseline: true)
   var baseline = Baseline {}, ignored = List<addr.Net>()
-  each_entry(path, is_baseline: true, (line, form) => {
-    fate = if form is :written and has_name(line) {
-      baseline.add_named_line(line, register)
-    } else {
-      baseline.unnamed.add_line(line, register)
+  while source.next_entry() is some(text) {
+    invariant (source.form is :written) == (is_opening returned true)
+    invariant not source.has_entry or source.form is :written or Dump.add_line called
+    invariant source.line_number > 0
+      or (Dump.add_line never called and Baseline.add_named_line never called)
+    invariant ignored.is_empty() == (source.form is :plain or all_lines_were_kept(register))
+    invariant every Baseline.add_named_line(_, line, _) returned _ {
+      baseline.has_named_route_of(line, register)
     }
 
-    if form is :written and fate is :ignored(prefix) { ignored.push(prefix) }
-  })
+    fate = {
+      if source.form is :written and has_name(text) {
+        baseline.add_named_line(text, register)
+      } else {
+        baseline.unnamed.add_line(text, register)
+      }
+    } catch bad {
+      fail source.refusal(bad)
+    }
+
+    if source.form is :written and fate is :ignored(prefix) { ignored.push(prefix) }
+  }
 
   if ignored.first() is some(first) { warn_of_ignored_lines(path, ignored.size, first) }
   if baseline.unnamed.routes.is_empty() and baseline.named.is_empty() { warn_of_no_routes(path) }

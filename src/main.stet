@@ -81,6 +81,12 @@ fn read_comparison(options: Options, register: Register) -> Comparison {
 // The letters, and what they were made from.
 data Prepared { register: Register, comparison: Comparison, letters: List<Letter> }
 
+// Whether either later dump has a customer's route.
+spec fn Prepared.has_later_route(self) -> Bool {
+  @comparison.first.has_customers_route(@register)
+    or @comparison.second.has_customers_route(@register)
+}
+
 fn prepare_letters(options: Options) -> Prepared {
   // The letters are those for the files that the options name, with none added or left out.
   claim if succeeds {
@@ -93,6 +99,10 @@ fn prepare_letters(options: Options) -> Prepared {
           and identical(result.letters, letter.compose_all(register, comparison, options.only))
       }
     }
+  }
+
+  claim if succeeds and options.command is :send(_) and options.next_baseline is not none {
+    result.has_later_route()
   }
 
   input.require_different(options.baseline.path(), options.first.path())
@@ -255,6 +265,8 @@ fn save_baseline(path: Path, register: Register, baseline: Baseline) {
 }
 
 fn send(options: Options, sending: Sending) -> u8 {
+  proved require options.command is :send(_)
+
   // No mail goes out until the next baseline's file has passed its checks.
   claim before send_all(_, _) {
     options.next_baseline is none or any check_next_baseline(path, given, _) returned _ {
@@ -271,6 +283,7 @@ fn send(options: Options, sending: Sending) -> u8 {
     options.next_baseline?.path() == path
       and last prepare_letters returned prepared
       and last send_all returned sent
+      and prepared.has_later_route()
       and identical(register, prepared.register)
       and identical(next, after_mails(prepared.register, prepared.comparison, sent.1))
   }
@@ -322,8 +335,8 @@ claim before Relay.send(_, mail) {
 // What customers were told is never replaced on the word of dumps that know nothing of them.
 claim before save_baseline(_, register, _) {
   last prepare_letters returned prepared
-    and (prepared.comparison.first.has_customers_route(register)
-      or prepared.comparison.second.has_customers_route(register))
+    and identical(register, prepared.register)
+    and prepared.has_later_route()
 }
 
 claim never uses network except [Relay.send, load_trust]

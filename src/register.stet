@@ -297,6 +297,7 @@ pub fn parse_entry(line: Str) -> Entry {
       and every at, word in fields[2].word_list() { addr.parse_net(word) == result.blocks[at] }
   }
 
+  claim if succeeds { has_visible_ends(result.customer) }
   claim if succeeds {
     every block in result.blocks { is_network(block) }
   }
