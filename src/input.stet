@@ -73,9 +73,6 @@ fn Source.next_entry(edit self) -> Text? {
   var is_closed = false
   {
     loop {
-      invariant (@form is :written) == ((old @form) is :written or is_opening returned true)
-      invariant is_closed == (last is_closing returned true)
-
       @line_number += 1
       bytes = next_line(edit @reader) else break
       line = bytes.trim()
@@ -133,8 +130,11 @@ pub fn read_register(path: Path) -> Register {
 
   var source = Source.open(path, is_baseline: false), register = Register.new()
   while source.next_entry() is some(text) {
+    // Only a baseline can be a written one, so this file has to have an entry.
     invariant source.form is :plain and not source.is_baseline
     invariant not source.has_entry or Register.add_line called
+
+    // The claims above hold of the lines so far.
     invariant every name: Text, address: addr.Addr {
       register.has_address(name, address)
         == any Register.add_line(_, line) returned _ {
@@ -178,6 +178,7 @@ pub fn read_dump(path: Path, register: Register) -> Dump {
 
   var source = Source.open(path, is_baseline: false), dump = Dump {}
   while source.next_entry() is some(text) {
+    // Only a baseline can be a written one, so this file has to have an entry.
     invariant source.form is :plain and not source.is_baseline
     invariant not source.has_entry or Dump.add_line called
 
@@ -253,6 +254,8 @@ pub fn read_baseline(path: Path, register: Register) -> Baseline {
   while source.next_entry() is some(text) {
     invariant (source.form is :written) == (is_opening returned true)
     invariant not source.has_entry or source.form is :written or Dump.add_line called
+
+    // The form is settled before any line is added, so none that's ignored is left uncounted.
     invariant source.line_number > 0
       or (Dump.add_line never called and Baseline.add_named_line never called)
     invariant ignored.is_empty() == (source.form is :plain or all_lines_were_kept(register))
