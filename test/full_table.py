@@ -185,9 +185,14 @@ def expect_each(actual, expected):
         expect(got, wanted)
 
 
-def check_preview(mails, options):
+def preview(options):
     files = [word for name in FILES for word in [f"--{name}", name]]
-    run = subprocess.run([os.environ["PROGRAM"], "preview", *files, *options], check=True, capture_output=True, text=True)
+    return subprocess.run([os.environ["PROGRAM"], "preview", *files, *options], check=True, capture_output=True, text=True)
+
+
+def check_preview(mails, options):
+    run = preview(options)
+    expect(run.stderr, "")
     expected = "".join(f"To: {to}\nSubject: {subject}\n\n{body}\n" for _, to, subject, body in mails)
     expect_each(run.stdout.splitlines(), expected.splitlines())
 
@@ -224,15 +229,32 @@ def check_next_baseline(mails, table):
     check_preview([mail for name, mail in mails.items() if name not in mailed], OWN_BLACKHOLE)
 
 
+def check_cut_register(table):
+    """Mails the last tenants, so that they get named lines, and then cuts half of the tenants."""
+    only = [word for name in list(mailboxes)[-10:] for word in ["--only", name]]
+    expect(Relay().send("--tls", "off", "--next-baseline", "baseline", *only)[0], 0)
+    kept = set(list(mailboxes)[:-TENANTS // 2])
+    with open("register", "w") as file:
+        file.writelines(register[:-TENANTS // 2])
+    owners = {prefix: names & kept for prefix, _, names in table}
+    with open("baseline") as file:
+        lines = [[field.strip() for field in line.split("|")] for line in file if not line.startswith("#")]
+    ignored = [prefix for prefix, _, _, *name in lines if not owners[prefix] or not owners[prefix] >= set(name)]
+    assert any(name and owners[prefix] and name[0] not in kept for prefix, _, _, *name in lines)
+    expect(preview([]).stderr, f"route-digest: warning: baseline has {len(ignored)} ignored lines, whose prefix is"
+                               f" nobody's or isn't the named customer's. The first is for {ignored[0]}\n")
+
+
 mails, table = write_files(range(NETWORKS))
 check_preview(mails.values(), OWN_BLACKHOLE)
 check_next_baseline(mails, table)
 
 # The rest use a tenth of the table, which has all of the tenants. --only is given names out of order,
 # a repeated one, and many that have no changes.
-mails, _ = write_files(range(NETWORKS - 210, NETWORKS))
+mails, table = write_files(range(NETWORKS - 210, NETWORKS))
 for only in [[], random.sample(list(mailboxes), 700) + [next(iter(mails))] * 2]:
     options = OWN_BLACKHOLE + [word for name in only for word in ["--only", name]]
     wanted = [mail for name, mail in mails.items() if not only or name in only]
     check_preview(wanted, options)
     check_send(wanted, options)
+check_cut_register(table)
