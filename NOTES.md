@@ -1,7 +1,7 @@
 # Notes
 
 ## Open questions about the spec
-- **May a mail name a covering route that reaches outside the customer's blocks?** The ticket on covering routes doesn't exclude one, but SPEC.md and rule 1 do, and it may be another customer's prefix. So the line is left out: a customer who holds only a /25 isn't told of the /24 that their address travels by. Naming it would take an exception to rule 1, and keeping the dumps' routes that are nobody's.
+None.
 
 ## Rules that must always hold
 1. My mail never shows a prefix that's outside my registered blocks, even as a covering route, and goes only to my address.
@@ -30,7 +30,7 @@
 - A prefix inside several customers' blocks is reported to each. One that spans a customer's adjacent blocks, as a /23 does two /24s, is theirs. IPv4-mapped IPv6 prefixes don't count as IPv4.
 - One bad line refuses the run, even if it's about nobody's prefix. A prefix needs its length, and can't have bits set past it.
 - After a carriage return in a comment, a second comment counts as more text, but ordinary spacing doesn't.
-- Names are compared exactly, so `Acme` and `ACME` are two customers. A name can't start with `#`, since that makes its line a comment.
+- Names are compared exactly, so `Acme` and `ACME` are two customers.
 - A customer has one mail address, which is ASCII. Customers who share one each get their own mail.
 - The same file can't be given for two of the dumps, though a copy can. A dump that has routes, but none for a customer, gets a warning.
 - Mails go out in the register's order. In each, prefixes and communities are in numeric order.

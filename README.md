@@ -50,14 +50,16 @@ Then each day, give it the two latest dumps, and have the baseline replace itsel
       --first dump-2027-01-06.txt --second dump-2027-01-07.txt \
       --from routing@provider.example --relay relay.provider.example:587
 
-The next baseline takes in the changes that were mailed. It's written even if some mails failed, sending stopped early or none was due. A customer whose mail failed, is in doubt or was left out by `--only` is still due those changes. So after exit code 1, run the same command again, or leave it to the next day, and no mail that was `sent` goes out again. Give the same `--blackhole` options every day, and start one run at a time.
+The next baseline takes in the changes that were mailed. It's written even if some mails failed, sending stopped early or none was due. A customer whose mail failed, is in doubt or was left out by `--only` is still due those changes. So after exit code 1, run the same command again, and no mail that was `sent` goes out again. Give the same `--blackhole` options every day, and start one run at a time.
 
 A new prefix enters the baseline once both dumps have it, and is dropped once neither does, so a blackhole that comes back is reported again. Prefixes that are nobody's are left out, so they count as new once a customer is given them. NOTES.md has the exact rules.
 
-**Mail is repeated in three cases:**
+**Mail can be repeated.** The main cases are:
 - **The next baseline couldn't be written** (exit code 3). The next run on the old baseline repeats all of this run's mails.
 - **The run was killed** before it had written the next baseline. The same goes for the mails that it had sent.
 - **A mail was `maybe sent`.** It counts as not sent, so if it did arrive, that customer gets it twice.
+
+That isn't the whole list. Two runs at once, older or cut files, and renaming a customer who shares a prefix can repeat mail too.
 
 The file is always as it was or the whole new baseline. The run is refused before any mail if FILE is another of its input files, is a folder or can't be created. It's also refused if neither later dump has any customer's route, whatever `--only` says, since that would empty the baseline. A `preview`, or a `send` without `--next-baseline`, only warns of such dumps.
 
@@ -90,7 +92,16 @@ With that first line, it may have no routes, and it's refused as cut short unles
 
 If a written baseline has lines that are ignored, because the prefix is nobody's or isn't the named customer's, `preview` and `send` warn in one line on standard error, before any mail. It gives their count and the prefix on the first of them. The run goes on, since a register that was cut looks like a customer who left, and the next baseline leaves those lines out. A plain dump never gets this warning.
 
-Three dumps of a million customers' routes each take about 4 seconds and 500 MB, or 9 seconds and 700 MB with a next baseline. NOTES.md lists the rules that the spec leaves out.
+NOTES.md lists the rules that the spec leaves out.
+
+## Limits
+
+- A register or dumps that are cut between lines can lose a customer's changes for good.
+- A customer whose name starts with `#` is taken for a comment, and never mailed.
+- A failed mail that's left to the next day loses any change that has ended by then.
+- Dumps that are older than the baseline mail the changes backward.
+- A relay that trickles its reply holds up the run.
+- Memory grows with each route's communities. With one on each, three dumps of a million customers' routes each take about 4 seconds and 500 MB, or 9 seconds and 700 MB with a next baseline. With ten, they take 2 to 3 GB.
 
 ## What's proved
 
@@ -98,9 +109,11 @@ Three dumps of a million customers' routes each take about 4 seconds and 500 MB,
 - A register with no customers, or a dump with no routes, is never used. Only a written baseline may have no routes or name a customer, and it's used only if its last line is the closing one. Recognizing its first and last lines is only tested.
 - A line that can't be parsed is never passed over. Any other line is refused only if it contradicts an earlier one, about a customer's mail address or their route for a prefix.
 - A customer has exactly the IP addresses in the blocks on their own lines, and the mail address on those lines.
+- No customer's name, and no name on a baseline's line, starts or ends with an invisible character. Which characters those are is only tested.
 - A prefix is a customer's exactly if they registered every address in it, however those were cut into blocks.
 - A dump or a baseline holds the route of each line that's about a customer's prefix, and no route that isn't on one of its lines. No later line alters one.
 - A baseline's line that names a customer is kept if the prefix is theirs. It holds for them alone, ahead of an unnamed line.
+- A baseline gets the warning of ignored lines exactly if it's a written one, and has a line whose prefix is nobody's or isn't the named customer's. The count and the prefix in the warning are only tested.
 - A route has exactly its line's communities. Reading the text of one community is only tested.
 - A path's prepend count is the number of times that the origin repeats at its end, after its first appearance. That a route gets the count for its line's path is only tested.
 
@@ -114,12 +127,14 @@ Three dumps of a million customers' routes each take about 4 seconds and 500 MB,
 **Sending.** These stop at Stet's SMTP client, and rely on its own claims. Carrying bytes between that client and the relay is only tested.
 - Nothing is sent by `preview`, or before every mail has been prepared.
 - `send` tries each prepared mail once, in order, and no other. It stops early only if an attempt reports that the relay is unusable, or an outcome can't be printed. Which failures make a relay unusable is only tested.
+- Every attempt tries to connect to the relay, so none fails just because the SMTP client won't take the sender.
 - An attempt hands over that mail's subject and text at most once, with its customer's address as the only recipient.
 - Each mail gets one line, for as long as lines can be printed. It starts with `sent` exactly if the client read the relay's acceptance, and with `maybe sent` exactly if the client was given the mail's text and then read neither that nor a refusal with a code of 400 or more. Otherwise it starts with `not sent`.
 - Once the input has been accepted, `send` exits with 0 exactly if every mail was sent, its line was printed, and saving the next baseline reported no failure. If it reported one, `send` exits with 3. That a failed write is always reported is only tested.
 
 **The next baseline.** These are about the routes that are handed over to be written. Writing them to the file, and reading them back, are only tested.
 - `send` tries to save it exactly if it was asked for and the run wasn't refused. It does so after the mails, and counts a customer as mailed exactly if their mail was `sent`. `preview` never saves it.
+- It's saved only if a later dump has a customer's route. That one such route is enough is only tested.
 - The step that works out one route follows the rules in NOTES.md. That it's given the right routes to start from, with the two later dumps in the right order, is only tested.
 - Nobody else's mail affects a customer's routes. Prefixes that are nobody's are left out.
 - With the same two dumps, register and `--blackhole` options, a customer who was mailed has no changes left, and any other has exactly those that they were due.
@@ -130,7 +145,8 @@ The SMTP client has to ask for its steps in the order that it documents, and a m
 
 ## What's only tested
 
-- Splitting a file into lines, skipping comments, which lines count as malformed, and refusing a file that can't be read in full, stops partway through a line or is given twice. A simulation fails the reads, and a test cuts each file at every byte.
+- Splitting a file into lines, skipping comments, which lines count as malformed, and refusing a file that can't be read in full, stops partway through a line or is given twice. A simulation fails the reads, a test cuts each file at every byte, and generated files mix LF, CR LF and lone carriage returns.
+- That a repeated option or a bad sender is refused, with no mail and no file changed, and that other senders aren't.
 - The mails' words and order, and what `preview` prints. A plain model checks the whole preview of a million-route table, with overlapping and adjacent blocks, nested routes and sets in paths. For a tenth of that table, it also checks what `send` delivers, with and without `--only`.
 - The next baseline's text, and that it reads back the same. A plain model checks all of it for the million-route table, and the preview that follows. Generated runs of up to six days check that nothing is lost or repeated, and that one customer's mail doesn't affect another's.
 - That the next baseline's file is as it was or whole, and which files are refused for it. Simulations add kills, power cuts, a failing or full disk and a second run at the same time. A script tries links, closed pipes and a failed write on a real disk.
