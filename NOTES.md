@@ -5,19 +5,16 @@ None.
 
 ## Rules that must always hold
 1. My mail never shows a prefix that's outside my registered blocks, even as a covering route, and goes only to my address.
-2. I'm told of a change only if both later dumps differ from my baseline in that same way.
-3. I'm told of every such change to my prefixes: a community added or removed, a new prepend count, a new blackhole.
-4. If none of my prefixes changed, I get no mail. Otherwise I get one in a run.
-5. Nobody is mailed from a file that couldn't be read in full, is empty or stops partway through a line, from a written baseline that lacks its last line, or in a dry run.
+2. I'm told of a change to my prefixes if, and only if, both later dumps differ from my baseline in that same way. A change is a community added or removed, a new prepend count or a new blackhole.
+3. If none of my prefixes changed, I get no mail. Otherwise I get one in a run.
+4. A route that's named as covering contains the blackholed prefix, and is in both later dumps and blackholed in neither. It's never news by itself.
+5. A preview or a refused run mails nobody and changes no file. A run is always refused for a bad option, for a file that can't be read in full, is empty or stops partway through a line, and for a written baseline that lacks its last line.
 6. The engineer is never told that a mail was sent when it wasn't, or that it wasn't when it may have been.
 7. In a second run on the written baseline and the same two dumps, I get no mail if mine was sent, and otherwise exactly the mail that I was due.
 8. What becomes of another customer's mail never changes what I'm told later, even about a prefix that we share. But if I'm renamed or newly given a prefix, I start from its unnamed line, whoever that was written for.
-9. The next baseline's file is always as it was or the whole new baseline, even after a kill or a full disk. A preview or a refused run never changes it.
-10. A route that's named as covering contains the blackholed prefix, and is in both later dumps and blackholed in neither.
-11. A covering route adds one line, straight after `Newly blackholed`, and changes nothing else in any mail. It's never news by itself.
-12. No invisible character at a name's edge makes a customer of a comment, or two customers of one.
-13. A written baseline's line is never ignored without a warning.
-14. A run with a bad option mails nobody and changes no file.
+9. The next baseline's file is always as it was or the whole new baseline, even after a kill or a full disk.
+10. No invisible character at a name's edge makes a customer of a comment, or two customers of one.
+11. A written baseline's line is never ignored without a warning.
 
 ## Other rules
 - A blackhole is marked by 65535:666 (RFC 7999), or by a community that `--blackhole` names.
@@ -25,7 +22,7 @@ None.
 - A dump is refused if two lines for a customer's prefix differ in their communities or prepends. So is a written baseline, if the two have the same name or none.
 - Each change persists or not by itself: a community that both later dumps add is reported even if they differ in others. They have to agree on a new prepend count exactly, but may blackhole a prefix with different communities.
 - A blackhole community that's added to an existing route is also listed as an added community. A lifted blackhole shows only as a removed community.
-- A new blackhole's covering route is the longest that rule 10 allows, in the same address family. The baseline has no say in it, and the later dumps may differ in its prepends and other communities. If there's none, or it reaches outside the customer's blocks, the line is left out, so customers who share a blackhole may differ in that line.
+- A new blackhole's covering route is the longest that rule 4 allows, in the same address family. The baseline has no say in it, and the later dumps may differ in its prepends and other communities. If there's none, or it reaches outside the customer's blocks, the line is left out, so customers who share a blackhole may differ in that line.
 - Prepend counts are compared even if the origin changed. A path that's empty or ends in a set has 0 prepends.
 - A prefix inside several customers' blocks is reported to each. One that spans a customer's adjacent blocks, as a /23 does two /24s, is theirs. IPv4-mapped IPv6 prefixes don't count as IPv4.
 - One bad line refuses the run, even if it's about nobody's prefix. A prefix needs its length, and can't have bits set past it.
