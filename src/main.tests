@@ -1,8 +1,8 @@
 // These tests run the real main on a simulated machine, which starts with the files in example/.
 import tasks
 import server/scenarios {
-  CommandResult, check_all_or_nothing, checkpoint, mail_relay_address, read_file, run_command,
-  set_certificate_problem, set_peer, write_file,
+  CommandResult, check_all_or_nothing, checkpoint, mail_relay_address, read_file, read_file_bytes,
+  run_command, set_certificate_problem, set_peer, write_file,
 }
 
 const register_file: [u8] = embed "../example/register.txt"
@@ -38,8 +38,34 @@ fn with_example(scene: fn()) {
   )
 }
 
-fn refused(message: Str) -> CommandResult {
-  CommandResult { exit_code: 2, stderr: "route-digest: {message}\n" }
+fn send_command(from: Str = "routing@provider.example", files: Str = inputs) -> Text {
+  "send {files} --from={from} --relay {mail_relay_address("smtp")}"
+}
+
+// A line of the program's standard error.
+fn message(text: Str) -> Text { "route-digest: {text}\n" }
+
+const no_changes = CommandResult { stderr: message("no changes to report") }
+
+fn no_routes_warning(file: Str) -> Text { message("warning: {file} has no customer's route") }
+
+fn ignored_warning(count: Int, prefix: Str) -> Text {
+  message(
+    "warning: baseline has {count.with_noun("ignored line")}, whose prefix is nobody's or isn't the"
+      + " named customer's. The first is for {prefix}"
+  )
+}
+
+// Runs a command that has to be refused, with no mail and no file changed. Returns what it says.
+fn refusal_of(command: Str) -> Text {
+  names = ["register", "baseline", "first", "second", "next"]
+  before = names.map(name => read_file_bytes(name))
+  since = checkpoint()
+  result = run_command(command)
+  expect since.outgoing_calls("MAIL").is_empty()
+  expect names.map(name => read_file_bytes(name)) == before
+  expect result.exit_code == 2 and result.stdout == ""
+  result.stderr
 }
 
 test "the example's preview" with scenarios {
@@ -81,18 +107,14 @@ test "a dump's byte-order mark, line endings and blank lines aren't changes" wit
   with_example(() => {
     write_file("first", concat(["\u{feff}", baseline_file.replace("\n", "\r\n\r\n")]))
     write_file("second", baseline_file)
-    expect run_command("preview {inputs}")
-      == CommandResult { stderr: "route-digest: no changes to report\n" }
+    expect run_command("preview {inputs}") == no_changes
   })
 }
 
 test "a dump with no customer's route gets a warning" with scenarios {
   with_example(() => {
     write_file("second", "10.0.0.0/8 | 64500 |\n")
-    expect run_command("preview {inputs}").stderr.lines() == [
-      "route-digest: warning: second has no customer's route",
-      "route-digest: no changes to report",
-    ]
+    expect run_command("preview {inputs}").stderr == no_routes_warning("second") + no_changes.stderr
   })
 }
 
@@ -109,21 +131,21 @@ test "a mistake in any file is reported with its line" with scenarios {
   with_example(() => {
     name = each("register", "baseline", "first", "second")
     write_file(name, concat(["# A comment\n\n", [u8(0xff)], "\n"]))
-    expect run_command("preview {inputs}") == refused("\"{name}\", line 3: the line isn't UTF-8")
+    expect refusal_of("preview {inputs}") == message("\"{name}\", line 3: the line isn't UTF-8")
   })
 }
 
 test "a missing dump, or one that's given twice, is refused" with scenarios {
   with_example(() => {
-    expect run_command("preview --register register --baseline baseline --first first --second x")
-      == refused("\"x\": no such file or folder")
+    expect refusal_of("preview --register register --baseline baseline --first first --second x")
+      == message("\"x\": no such file or folder")
     for rest in [
       "--first first --second ./first",
       "--first baseline --second second",
       "--first first --second baseline",
     ] {
-      expect run_command("preview --register register --baseline baseline {rest}")
-        == refused("the same file is given for two of the dumps")
+      expect refusal_of("preview --register register --baseline baseline {rest}")
+        == message("the same file is given for two of the dumps")
     }
   })
 }
@@ -139,10 +161,6 @@ test "whichever read or write fails, a preview is complete or says that it faile
       else => expect result == whole
     }
   })
-}
-
-fn send_command() -> Text {
-  "send {inputs} --from routing@provider.example --relay {mail_relay_address("smtp")}"
 }
 
 test "each customer with changes gets one mail, about their own prefixes" with scenarios {
@@ -166,10 +184,8 @@ test "each customer with changes gets one mail, about their own prefixes" with s
 test "nothing is sent if the last line of the last dump is bad" with scenarios {
   send = send_command()
   with_example(() => {
-    since = checkpoint()
     write_file("second", concat([second_file, "10.0.0.0/8 | 64500\n"]))
-    expect run_command(send) == refused("\"second\", line 7: expected PREFIX | PATH | COMMUNITIES")
-    expect since.outgoing_calls("MAIL").is_empty()
+    expect refusal_of(send) == message("\"second\", line 7: expected PREFIX | PATH | COMMUNITIES")
   })
 }
 
@@ -206,20 +222,20 @@ test "a relay that takes a mail and never answers leaves it in doubt" with scena
 test "a bad sender, or a login that can't work, is refused" with scenarios {
   send = send_command()
   with_example(() => {
-    expect run_command("send {inputs} --from routing --relay localhost:25")
-      == refused("--from isn't a mail address")
-    expect run_command("{send} --user ann") == refused("--user needs a password in SMTP_PASSWORD")
-    without_tls = run_command("{send} --user ann --tls off")
-    expect without_tls.exit_code == 2 and without_tls.stderr.contains("--user and --ca need TLS")
+    expect refusal_of("send {inputs} --from routing --relay localhost:25")
+      == message("--from isn't a mail address")
+    expect refusal_of("{send} --user ann") == message("--user needs a password in SMTP_PASSWORD")
+    expect refusal_of("{send} --user ann --tls off").contains("--user and --ca need TLS")
   })
 }
 
 test "--only mails just the named customers, and only if they have changes" with scenarios {
   send = send_command()
   with_example(() => {
+    expect refusal_of("{send} --only 'Birch Net' --only Acme")
+      == message("--only names Acme, who isn't in the register")
+
     since = checkpoint()
-    expect run_command("{send} --only 'Birch Net' --only Acme")
-      == refused("--only names Acme, who isn't in the register")
     expect run_command("{send} --only 'Birch Net' --only 'Cedar Labs'")
       == CommandResult { stdout: "sent: Birch Net <peering@birch.example>\n" }
     expect since.outgoing_calls("MAIL").size == 1
@@ -262,12 +278,9 @@ test "whatever fails, a customer gets their whole mail or none, as the output sa
 test "nobody is mailed from a baseline that stops partway through a line" with scenarios {
   send = send_command()
   with_example(() => {
-    since = checkpoint()
     for name in ["first", "second"] { write_file(name, "192.0.2.0/24 | 64496 | 64500:1:20\n") }
     write_file("baseline", "192.0.2.0/24 | 64496 | 64500:1:2")
-    result = run_command(send)
-    expect since.outgoing_calls("MAIL").is_empty()
-    expect result == refused("\"baseline\", line 1: {cut_short}")
+    expect refusal_of(send) == message("\"baseline\", line 1: {cut_short}")
   })
 }
 
@@ -278,13 +291,14 @@ test "wherever a file is cut, it's used only if it has data and whole lines" wit
       for size in 0..=whole.size {
         kept = whole.first_bytes(size)
         write_file(name, kept)
-        result = run_command("preview {inputs}")
         if not kept.is_empty() and not kept.ends_with("\n") {
-          expect result == refused("\"{name}\", line {kept.lines().size}: {cut_short}")
+          expect refusal_of("preview {inputs}")
+            == message("\"{name}\", line {kept.lines().size}: {cut_short}")
         } else if kept.lines().all(line => line.starts_with("#")) {
-          expect result == refused("\"{name}\" {is_empty}")
+          expect refusal_of("preview {inputs}") == message("\"{name}\" {is_empty}")
         } else {
-          expect result.exit_code == 0  // Nothing shows that there should be more lines.
+          // Nothing shows that there should be more lines.
+          expect run_command("preview {inputs}").exit_code == 0
         }
       }
     }
@@ -294,11 +308,8 @@ test "wherever a file is cut, it's used only if it has data and whole lines" wit
 test "an empty baseline doesn't get an old blackhole mailed as new" with scenarios {
   send = send_command()
   with_example(() => {
-    since = checkpoint()
     write_file("baseline", each("", "# PREFIX | PATH | COMMUNITIES\n\n"))
-    result = run_command(send)
-    expect since.outgoing_calls("MAIL").is_empty()
-    expect result == refused("\"baseline\" {is_empty}")
+    expect refusal_of(send) == message("\"baseline\" {is_empty}")
   })
 }
 
@@ -314,11 +325,11 @@ test "a written baseline is used only if it's whole, wherever it's cut" with sce
     for size in 1..whole.size {
       kept = whole.first_bytes(size)
       write_file("baseline", kept)
-      expect run_command("preview {inputs}")
+      expect refusal_of("preview {inputs}")
         == if kept.ends_with("\n") {
-          refused("\"baseline\" {not_closed}")
+          message("\"baseline\" {not_closed}")
         } else {
-          refused("\"baseline\", line {kept.lines().size}: {cut_short}")
+          message("\"baseline\", line {kept.lines().size}: {cut_short}")
         }
     }
 
@@ -332,7 +343,7 @@ test "a written baseline is used only if it's whole, wherever it's cut" with sce
 test "nothing may follow a written baseline's last line" with scenarios {
   with_example(() => {
     write_file("baseline", written("") + each("192.0.2.0/24 | 1 |\n", "# A comment\n", "\n"))
-    expect run_command("preview {inputs}") == refused("\"baseline\" {not_closed}")
+    expect refusal_of("preview {inputs}") == message("\"baseline\" {not_closed}")
   })
 }
 
@@ -342,7 +353,7 @@ test "a written baseline may have no routes, and then every prefix is new" with 
     result = run_command("preview {inputs}")
     expect result.exit_code == 0
     expect result.stdout.ends_with("{introduction}\n\n{covered}\n\n")
-    expect result.stderr == "route-digest: warning: baseline has no customer's route\n"
+    expect result.stderr == no_routes_warning("baseline")
   })
 }
 
@@ -354,7 +365,7 @@ test "the opening line is only a comment, unless it's a baseline's first" with s
     write_file(name, "{above}# route-digest baseline\n{whole}")
     expect run_command("preview {inputs}") == before
     write_file(name, "{above}{written("")}")
-    expect run_command("preview {inputs}") == refused("\"{name}\" {is_empty}")
+    expect refusal_of("preview {inputs}") == message("\"{name}\" {is_empty}")
   })
 }
 
@@ -418,8 +429,8 @@ test "only a written baseline may have a fourth field" with scenarios {
     (name, text) =
       each(("baseline", "#\n{line}"), ("first", written(line)), ("second", written(line)))
     write_file(name, text)
-    expect run_command("preview {inputs}")
-      == refused("\"{name}\", line 2: expected PREFIX | PATH | COMMUNITIES")
+    expect refusal_of("preview {inputs}")
+      == message("\"{name}\", line 2: expected PREFIX | PATH | COMMUNITIES")
   })
 }
 
@@ -440,19 +451,15 @@ test "a second line for a prefix and a name has to agree, unless it's ignored" w
     write_file("baseline", written(earlier))
     without = run_command("preview {inputs}")
     write_file("baseline", written("{earlier}{line}\n"))
-    result = run_command("preview {inputs}")
     if is_accepted {
       // Birch holds only half of the prefix, so their earlier line is ignored too.
       stderr = ignored_warning(if line.ends_with("Acme") { 1 } else { 2 }, "192.0.2.0/24")
-      expect result == CommandResult { stdout: without.stdout, stderr }
+      expect run_command("preview {inputs}") == CommandResult { stdout: without.stdout, stderr }
     } else {
-      expect result.exit_code == 2 and result.stdout == ""
-      expect result.stderr.starts_with("route-digest: \"baseline\", line 5: ")
+      expect refusal_of("preview {inputs}").starts_with("route-digest: \"baseline\", line 5: ")
     }
   })
 }
-
-const no_changes = CommandResult { stderr: "route-digest: no changes to report\n" }
 
 test "a week of runs, with the relay down, loses no change and mails no flap" with scenarios {
   days = [
@@ -484,8 +491,8 @@ test "a week of runs, with the relay down, loses no change and mails no flap" wi
   swapped = "198.51.100.0/24\n  Communities added: 64500:200\n  Communities removed: 64500:100"
   prepended = "198.51.100.128/25\n  Prepends changed from 0 to 2"
   both = "2001:db8:b::/48\n  Prepends changed from 0 to 1\n  Communities added: 64500:1:40"
-  send = "send --from routing@provider.example --relay {mail_relay_address("smtp")}"
   files = "--register register --next-baseline told"
+  send = send_command(files: files)
   with_example(() => {
     set_peer("smtp", :down)
     write_file(
@@ -502,7 +509,7 @@ test "a week of runs, with the relay down, loses no change and mails no flap" wi
       write_file("day{number}", "{settled} 64497 64497 | 64500:100\n")
     }
 
-    expect run_command("{send} {files} --baseline day0 --first day1 --second day2") == no_changes
+    expect run_command("{send} --baseline day0 --first day1 --second day2") == no_changes
     told = read_file("told")
     expect told == written("""
       192.0.2.0/24 | 64496 | 64500:100
@@ -511,8 +518,8 @@ test "a week of runs, with the relay down, loses no change and mails no flap" wi
 
       """)
 
-    midweek = "{files} --baseline told --first day3 --second day4"
-    expect run_command("preview {midweek}")
+    midweek = "--baseline told --first day3 --second day4"
+    expect run_command("preview {files} {midweek}")
       == CommandResult { stdout: acme + previewed("Birch", "2 prefixes", "{swapped}\n\n{both}") }
     expect read_file("told") == told
     expect run_command("{send} {midweek} --only Acme") == CommandResult {
@@ -552,7 +559,7 @@ test "a preview ignores --next-baseline, and a refused run leaves it alone" with
     next = each("baseline", "new", "second", "missing/new")
     before = read_file(next)
     expect run_command("preview {inputs} --next-baseline {next}") == run_command("preview {inputs}")
-    expect run_command("{send} --next-baseline {next} --only Nobody").exit_code == 2
+    _ = refusal_of("{send} --next-baseline {next} --only Nobody")
     expect read_file(next) == before
   })
 }
@@ -560,21 +567,15 @@ test "a preview ignores --next-baseline, and a refused run leaves it alone" with
 test "nobody is mailed if the next baseline is another input, or can't be created" with scenarios {
   send = send_command()
   with_example(() => {
-    since = checkpoint()
     write_file("folder/file", "")
     for name in ["register", "first", "./second", "folder/../first"] {
-      before = read_file(name)
-      expect run_command("{send} --next-baseline {name}")
-        == refused("--next-baseline {name} is one of this run's other input files")
-      expect read_file(name) == before
+      expect refusal_of("{send} --next-baseline {name}")
+        == message("--next-baseline {name} is one of this run's other input files")
     }
 
     for name in ["folder", "missing/next.txt", "first/next.txt"] {
-      result = run_command("{send} --next-baseline {name}")
-      expect result.exit_code == 2 and result.stdout == "" and result.stderr.contains(name)
+      expect refusal_of("{send} --next-baseline {name}").contains(name)
     }
-
-    expect since.outgoing_calls("MAIL").is_empty()
   })
 }
 
@@ -592,8 +593,10 @@ test "a full disk leaves the baseline as it was, and the run says so" with scena
     expect run_command("{send} --next-baseline baseline") == CommandResult {
       exit_code: 3,
       stdout: "sent: Acme Corp <noc@acme.example>\nsent: Birch Net <peering@birch.example>\n",
-      stderr: "route-digest: the next baseline couldn't be written, so mail may be repeated: "
-        + "\"baseline\": the disk is full\n",
+      stderr: message(
+        "the next baseline couldn't be written, so mail may be repeated: "
+          + "\"baseline\": the disk is full"
+      ),
     }
 
     expect read_file("baseline") == baseline_file.utf8()
@@ -842,18 +845,6 @@ test "an unnamed line holds for a customer who's renamed, or newly given the pre
   })
 }
 
-// Runs a command that has to be refused, with no mail and no file changed. Returns what it says.
-fn refusal_of(command: Str) -> Text {
-  names = ["register", "baseline", "first", "second", "next"]
-  before = names.map(name => read_file(name))
-  since = checkpoint()
-  result = run_command(command)
-  expect since.outgoing_calls("MAIL").is_empty()
-  expect names.map(name => read_file(name)) == before
-  expect result.exit_code == 2 and result.stdout == ""
-  result.stderr
-}
-
 const birch_line = "Birch | noc@birch.example | 198.51.100.0/24"
 const gone_line = "# Gone Ltd | noc@gone.example | 192.0.2.0/24"
 
@@ -871,7 +862,7 @@ const acme_changes = """
   """
 
 fn invisible_end(file: Str, code: Str) -> Text {
-  "route-digest: \"{file}\", line 2: the name starts or ends with the invisible character {code}\n"
+  message("\"{file}\", line 2: the name starts or ends with the invisible character {code}")
 }
 
 test "an invisible character doesn't make a customer of a comment, or two of one" with scenarios {
@@ -916,10 +907,6 @@ const told_routes = """
 
   """
 
-fn no_routes_warning(file: Str) -> Text {
-  "route-digest: warning: {file} has no customer's route\n"
-}
-
 test "dumps with no customer's route don't wipe the baseline, whatever --only says" with scenarios {
   send = send_command()
   with_example(() => {
@@ -929,7 +916,7 @@ test "dumps with no customer's route don't wipe the baseline, whatever --only sa
     options = "--next-baseline {each("baseline", "next")} {each("", "--only Acme")}"
     expect refusal_of("{send} {options}")
       == warnings
-        + "route-digest: --next-baseline needs a customer's route, and neither later dump has one\n"
+        + message("--next-baseline needs a customer's route, and neither later dump has one")
 
     for command in [send, "preview {inputs}", "preview {inputs} --next-baseline baseline"] {
       expect run_command(command) == CommandResult { stderr: warnings + no_changes.stderr }
@@ -947,11 +934,6 @@ test "one customer's route in one later dump is enough for a next baseline" with
       == CommandResult { stderr: no_routes_warning(wrong) + no_changes.stderr }
     expect read_file("baseline") == written("198.51.100.0/24 | 64496 | 64500:100\n")
   })
-}
-
-fn ignored_warning(count: Int, prefix: Str) -> Text {
-  "route-digest: warning: baseline has {count.with_noun("ignored line")}, whose prefix is nobody's"
-    + " or isn't the named customer's. The first is for {prefix}\n"
 }
 
 test "a register that was cut before a customer's line gets a warning" with scenarios {
@@ -1055,14 +1037,14 @@ test "a line doesn't vanish after a comment that ends in a lone carriage return"
   with_example(() => {
     blackhole = "# blackholes\r192.0.2.66/32 | 64500 64496 | 65535:666"
     write_inputs(acme_line, old_routes, "{old_routes}\n{blackhole}")
-    expect refusal_of("preview {inputs}") == "route-digest: \"first\", line 3: {hidden_text}\n"
+    expect refusal_of("preview {inputs}") == message("\"first\", line 3: {hidden_text}")
 
     write_inputs("{acme_line}\n# west\r{birch_line}", old_routes, new_routes)
-    expect refusal_of(send) == "route-digest: \"register\", line 2: {hidden_text}\n"
+    expect refusal_of(send) == message("\"register\", line 2: {hidden_text}")
 
     write_inputs(acme_line, "", new_routes)
     write_file("baseline", written(told_routes).replace_first("\n", "\r"))
-    expect refusal_of(send) == "route-digest: \"baseline\", line 1: {hidden_text}\n"
+    expect refusal_of(send) == message("\"baseline\", line 1: {hidden_text}")
   })
 }
 
@@ -1112,15 +1094,11 @@ test "however lines end, none is lost: a file is read as an editor shows it, or 
   })
 }
 
-fn send_from(sender: Str) -> Text {
-  "send {inputs} --next-baseline next --from={sender} --relay {mail_relay_address("smtp")}"
-}
-
 test "a sender that no mail could be sent from is refused, even if none is due" with scenarios {
-  send = send_from("routing@my_provider.example")
+  send = "{send_command(from: "routing@my_provider.example")} --next-baseline next"
   with_example(() => {
     write_inputs(acme_line, old_routes, each(old_routes, new_routes))
-    expect refusal_of(send) == "route-digest: --from has a domain that isn't a valid host name\n"
+    expect refusal_of(send) == message("--from has a domain that isn't a valid host name")
   })
 }
 
@@ -1141,7 +1119,8 @@ test "a sender is refused at once, or else a working relay gets its mail" (
   domain: Pieces,
 ) with scenarios {
   (name, host) = (local.map(piece => piece.text).join(""), domain.map(piece => piece.text).join(""))
-  send = send_from(each("{name}@{host}", "a{name}@a.example", "a@a{host}a.example"))
+  from = each("{name}@{host}", "a{name}@a.example", "a@a{host}a.example")
+  send = "{send_command(from)} --next-baseline next"
   with_example(() => {
     write_inputs(acme_line, old_routes, new_routes)
     result = run_command(send)
@@ -1157,6 +1136,7 @@ test "a sender is refused at once, or else a working relay gets its mail" (
 
 test "an unusual sender that can work isn't refused" with scenarios {
   longest = "{"a".repeat(63)}.@{"b".repeat(63)}.{"c".repeat(63)}.{"d".repeat(61)}"
-  send = send_from(each("no_reply@localhost", "a@[192.0.2.1]", "a@[IPv6:2001:db8::1]", longest))
+  from = each("no_reply@localhost", "a@[192.0.2.1]", "a@[IPv6:2001:db8::1]", longest)
+  send = "{send_command(from)} --next-baseline next"
   with_example(() => { expect run_command(send).exit_code == 0 })
 }
