@@ -1,14 +1,10 @@
-// These tests run the real main on a simulated machine, which starts with the files in example/.
+// These tests run the real main on a simulated machine.
 import tasks
 import server/scenarios {
   CommandResult, check_all_or_nothing, checkpoint, mail_relay_address, read_file, read_file_bytes,
   run_command, set_certificate_problem, set_peer, write_file,
 }
 
-const register_file: [u8] = embed "../example/register.txt"
-const baseline_file: [u8] = embed "../example/baseline.txt"
-const first_file: [u8] = embed "../example/first.txt"
-const second_file: [u8] = embed "../example/second.txt"
 const inputs = "--register register --baseline baseline --first first --second second"
 
 // The exit codes of a run that the simulation ended, with SIGKILL or SIGTERM.
@@ -24,19 +20,45 @@ const covered = "192.0.2.66/32\n  Newly blackholed\n  Covering route: 192.0.2.0/
 const cut_short = "the file ends partway through this line. If it's all there, add a newline"
 const is_empty = "is empty, or has only comments"
 
-fn with_example(scene: fn()) {
+// The texts of the four files that `inputs` names.
+data Files { register: Text, baseline: Text, first: Text, second: Text }
+
+fn Files.new(register: Str, baseline: Str, later: Str) -> Files {
+  Files { register, baseline, first: later, second: later }
+}
+
+// Starts the machine with these files, and gives each a last newline if it has none.
+fn with_files(files: Files, scene: fn()) {
   scenarios.run(
     main,
     autostart: false,
     files: [
-      ("register", register_file),
-      ("baseline", baseline_file),
-      ("first", first_file),
-      ("second", second_file),
+      ("register", ended(files.register).bytes),
+      ("baseline", ended(files.baseline).bytes),
+      ("first", ended(files.first).bytes),
+      ("second", ended(files.second).bytes),
     ],
     scene,
   )
 }
+
+fn ended(text: Str) -> Text { "{text.trim_suffix("\n")}\n" }
+
+fn with_no_files(scene: fn()) { scenarios.run(main, autostart: false, scene) }
+
+const example_register: Str = embed "../example/register.txt"
+const example_baseline: Str = embed "../example/baseline.txt"
+const example_first: Str = embed "../example/first.txt"
+const example_second: Str = embed "../example/second.txt"
+
+const example = Files {
+  register: example_register,
+  baseline: example_baseline,
+  first: example_first,
+  second: example_second,
+}
+
+fn with_example(scene: fn()) { with_files(example, scene) }
 
 fn send_command(from: Str = "routing@provider.example", files: Str = inputs) -> Text {
   "send {files} --from={from} --relay {mail_relay_address("smtp")}"
@@ -105,8 +127,8 @@ test "the example's preview" with scenarios {
 
 test "a dump's byte-order mark, line endings and blank lines aren't changes" with scenarios {
   with_example(() => {
-    write_file("first", concat(["\u{feff}", baseline_file.replace("\n", "\r\n\r\n")]))
-    write_file("second", baseline_file)
+    write_file("first", "\u{feff}" + example.baseline.replace("\n", "\r\n\r\n"))
+    write_file("second", example.baseline)
     expect run_command("preview {inputs}") == no_changes
   })
 }
@@ -184,7 +206,7 @@ test "each customer with changes gets one mail, about their own prefixes" with s
 test "nothing is sent if the last line of the last dump is bad" with scenarios {
   send = send_command()
   with_example(() => {
-    write_file("second", concat([second_file, "10.0.0.0/8 | 64500\n"]))
+    write_file("second", example.second + "10.0.0.0/8 | 64500\n")
     expect refusal_of(send) == message("\"second\", line 7: expected PREFIX | PATH | COMMUNITIES")
   })
 }
@@ -321,7 +343,7 @@ test "a written baseline is used only if it's whole, wherever it's cut" with sce
   with_example(() => {
     from_plain = run_command("preview {inputs}")
     expected = CommandResult { ..from_plain, stderr: ignored_warning(1, "203.0.113.128/25") }
-    whole = written(baseline_file.utf8_lossy())
+    whole = written(example.baseline)
     for size in 1..whole.size {
       kept = whole.first_bytes(size)
       write_file("baseline", kept)
@@ -371,21 +393,15 @@ test "the opening line is only a comment, unless it's a baseline's first" with s
 
 const sharers = "Acme | noc@acme.example | 192.0.2.0/24\nBirch | noc@birch.example | 192.0.2.0/25\n"
 
-fn with_shared_prefixes(scene: fn()) {
-  later = """
+const shared_prefixes = Files(
+  sharers,
+  baseline: "192.0.2.0/24 | 64500 64496 | 64500:300",
+  later: """
     192.0.2.0/24 | 64500 64496 | 64500:100
     192.0.2.0/25 | 64500 64496 | 64500:100 64500:200
     192.0.2.66/32 | 64500 64496 | 65535:666
-
-    """
-
-  with_example(() => {
-    write_file("register", sharers)
-    write_file("baseline", "192.0.2.0/24 | 64500 64496 | 64500:300\n")
-    for name in ["first", "second"] { write_file(name, later) }
-    scene()
-  })
-}
+    """,
+)
 
 fn previewed(name: Str, summary: Str, changes: Str) -> Text {
   "To: {name} <noc@{name.lower_ascii()}.example>\nSubject: Route changes for {name}: {summary}\n\n"
@@ -405,8 +421,7 @@ test "a named line holds for that customer alone, if the prefix is theirs" with 
 
   changes = "192.0.2.0/25\n  Communities added: 64500:200\n\n192.0.2.66/32\n  Newly blackholed"
     + "\n  Covering route: 192.0.2.0/25"
-  with_shared_prefixes(() => {
-    write_file("baseline", written(lines))
+  with_files(Files { ..shared_prefixes, baseline: written(lines) }, () => {
     expect run_command("preview {inputs}") == CommandResult {
       stdout: previewed("Birch", "2 prefixes, 1 newly blackholed", changes),
       stderr: ignored_warning(2, "192.0.2.0/24"),
@@ -415,9 +430,8 @@ test "a named line holds for that customer alone, if the prefix is theirs" with 
 }
 
 test "a named line counts even if the unnamed one shows no change" with scenarios {
-  with_shared_prefixes(() => {
-    unchanged = read_file("first") else panic("that was just written")
-    write_file("baseline", written("{unchanged}192.0.2.66/32 | 1 1 | 65535:666 | Birch\n"))
+  baseline = written("{shared_prefixes.first}\n192.0.2.66/32 | 1 1 | 65535:666 | Birch\n")
+  with_files(Files { ..shared_prefixes, baseline }, () => {
     expect run_command("preview {inputs}").stdout
       == previewed("Birch", "1 prefix", "192.0.2.66/32\n  Prepends changed from 1 to 0")
   })
@@ -425,7 +439,7 @@ test "a named line counts even if the unnamed one shows no change" with scenario
 
 test "only a written baseline may have a fourth field" with scenarios {
   line = "192.0.2.0/24 | 1 | | Acme\n"
-  with_shared_prefixes(() => {
+  with_files(shared_prefixes, () => {
     (name, text) =
       each(("baseline", "#\n{line}"), ("first", written(line)), ("second", written(line)))
     write_file(name, text)
@@ -435,7 +449,7 @@ test "only a written baseline may have a fourth field" with scenarios {
 }
 
 test "a second line for a prefix and a name has to agree, unless it's ignored" with scenarios {
-  with_shared_prefixes(() => {
+  with_files(shared_prefixes, () => {
     (line, is_accepted) = each(
       ("192.0.2.0/24 | 2 | 1:2 1:1 |Acme", true),
       ("192.0.2.0/24 | 1 1 | 1:1 1:2 | Acme", false),
@@ -493,7 +507,7 @@ test "a week of runs, with the relay down, loses no change and mails no flap" wi
   both = "2001:db8:b::/48\n  Prepends changed from 0 to 1\n  Communities added: 64500:1:40"
   files = "--register register --next-baseline told"
   send = send_command(files: files)
-  with_example(() => {
+  with_no_files(() => {
     set_peer("smtp", :down)
     write_file(
       "register",
@@ -599,7 +613,7 @@ test "a full disk leaves the baseline as it was, and the run says so" with scena
       ),
     }
 
-    expect read_file("baseline") == baseline_file.utf8()
+    expect read_file("baseline") == example.baseline
   })
 }
 
@@ -612,7 +626,7 @@ test "whatever fails, a mail that didn't arrive is still due afterward" with sce
     since = checkpoint()
     result = simulate(() => run_command(send))
     scenarios.power_loss()  // This may undo a save that failed, but not one that succeeded.
-    is_replaced = read_file("baseline") != baseline_file.utf8()
+    is_replaced = read_file("baseline") != example.baseline
     if result.exit_code <= 1 { expect is_replaced }
     if result.exit_code == 2 {
       expect not is_replaced and since.outgoing_calls("MAIL").is_empty()
@@ -645,14 +659,6 @@ test "two runs at once leave one's whole baseline" with scenarios {
   })
 }
 
-// Each later dump has the lines that both share, and then its own.
-fn write_inputs(register: Str, baseline: Str, both: Str, first: Str = "", second: Str = "") {
-  write_file("register", "{register}\n")
-  write_file("baseline", "{baseline}\n")
-  write_file("first", "{both}\n{first}\n")
-  write_file("second", "{both}\n{second}\n")
-}
-
 const acme_line = "Acme | noc@acme.example | 192.0.2.0/24"
 
 test "each new blackhole gets its own longest covering route" with scenarios {
@@ -683,8 +689,7 @@ test "each new blackhole gets its own longest covering route" with scenarios {
       Covering route: 192.0.2.0/24
     """
 
-  with_example(() => {
-    write_inputs(acme_line, baseline, later)
+  with_files(Files(acme_line, baseline, later), () => {
     expect run_command("preview {inputs}")
       == CommandResult { stdout: previewed("Acme", "3 prefixes, 3 newly blackholed", changes) }
   })
@@ -711,8 +716,14 @@ test "a covering route has to be in both later dumps, and blackholed in neither"
     192.0.2.64/29 | 64500 64496 | 64500:100
     """
 
-  with_example(() => {
-    write_inputs(acme_line, baseline, both, first, second)
+  files = Files {
+    register: acme_line,
+    baseline,
+    first: "{both}\n{first}",
+    second: "{both}\n{second}",
+  }
+
+  with_files(files, () => {
     expect run_command("preview {inputs}")
       == CommandResult { stdout: previewed("Acme", "1 prefix, 1 newly blackholed", covered) }
   })
@@ -736,8 +747,7 @@ test "a covering route may be new, and comes ahead of prepends and communities" 
     {covered}
     """
 
-  with_example(() => {
-    write_inputs(acme_line, "192.0.2.0/25 | 64500 64496 | 64500:100", later)
+  with_files(Files(acme_line, "192.0.2.0/25 | 64500 64496 | 64500:100", later), () => {
     expect run_command("preview {inputs} --blackhole 64500:0:666")
       == CommandResult { stdout: previewed("Acme", "2 prefixes, 2 newly blackholed", changes) }
   })
@@ -771,10 +781,12 @@ test "a blackhole covers nothing, and an old one's new covering route isn't news
 
   acme = previewed("Acme", "2 prefixes, 2 newly blackholed", changes)
   birch = previewed("Birch", "1 prefix", "198.51.100.7/32\n  Communities added: 64500:200")
-  with_example(() => {
-    write_inputs("{acme_line}\nBirch | noc@birch.example | 198.51.100.0/24", baseline, later)
-    expect run_command("preview {inputs}") == CommandResult { stdout: acme + birch }
-  })
+  with_files(
+    Files("{acme_line}\nBirch | noc@birch.example | 198.51.100.0/24", baseline, later),
+    () => {
+      expect run_command("preview {inputs}") == CommandResult { stdout: acme + birch }
+    },
+  )
 }
 
 test "IPv6 has covering routes too, and a mail that failed keeps them" with scenarios {
@@ -809,8 +821,7 @@ test "IPv6 has covering routes too, and a mail that failed keeps them" with scen
 
   due = CommandResult { stdout: previewed("Acme", "4 prefixes, 3 newly blackholed", changes) }
   send = "{send_command()} --next-baseline baseline"
-  with_example(() => {
-    write_inputs("{acme_line} 2001:db8:a::/48", baseline, later)
+  with_files(Files("{acme_line} 2001:db8:a::/48", baseline, later), () => {
     expect run_command("preview {inputs}") == due
     set_peer("smtp", :down)
     expect run_command(send) == CommandResult {
@@ -827,8 +838,7 @@ test "a covering route that's someone else's, or nobody's, isn't shown" with sce
   later = "{wide}\n192.0.2.66/32 | 64500 64496 | 65535:666"
   summary = "1 prefix, 1 newly blackholed"
   birch = previewed("Birch", summary, "192.0.2.66/32\n  Newly blackholed")
-  with_example(() => {
-    write_inputs(sharers, wide, later)
+  with_files(Files(sharers, wide, later), () => {
     expect run_command("preview {inputs}").stdout == previewed("Acme", summary, covered) + birch
     write_file("register", "Birch | noc@birch.example | 192.0.2.0/25\n")
     expect run_command("preview {inputs}").stdout == birch
@@ -838,7 +848,7 @@ test "a covering route that's someone else's, or nobody's, isn't shown" with sce
 test "an unnamed line holds for a customer who's renamed, or newly given the prefix"
     with scenarios {
   send = "{send_command()} --next-baseline baseline"
-  with_shared_prefixes(() => {
+  with_files(shared_prefixes, () => {
     expect run_command(send).exit_code == 0
     write_file("register", sharers.replace("Acme", "Apex") + "Cy | c@c.example | 192.0.2.64/26\n")
     expect run_command("preview {inputs}") == no_changes
@@ -867,14 +877,13 @@ fn invisible_end(file: Str, code: Str) -> Text {
 
 test "an invisible character doesn't make a customer of a comment, or two of one" with scenarios {
   send = "{send_command()} --next-baseline baseline"
-  with_example(() => {
-    (line, code) = each(
-      ("\u{feff}{gone_line}", "U+FEFF"),
-      ("\u{200b}{gone_line}", "U+200B"),
-      ("\u{feff}Acme | noc@acme.example | 198.51.100.0/24", "U+FEFF"),
-      ("Acme\u{a0} | noc@acme.example | 198.51.100.0/24", "U+00A0"),
-    )
-    write_inputs("\u{feff}{acme_line}\n{line}\n{birch_line}", old_routes, new_routes)
+  (line, code) = each(
+    ("\u{feff}{gone_line}", "U+FEFF"),
+    ("\u{200b}{gone_line}", "U+200B"),
+    ("\u{feff}Acme | noc@acme.example | 198.51.100.0/24", "U+FEFF"),
+    ("Acme\u{a0} | noc@acme.example | 198.51.100.0/24", "U+00A0"),
+  )
+  with_files(Files("\u{feff}{acme_line}\n{line}\n{birch_line}", old_routes, new_routes), () => {
     expect refusal_of(each(send, "preview {inputs}")) == invisible_end("register", code)
   })
 }
@@ -892,8 +901,7 @@ test "a name may have spaces around it, and a no-break space inside" with scenar
   register = "\u{feff}# NAME | ADDRESS | BLOCKS\r\n{gone_line}\r\n"
     + "  Acme\u{a0}Corp  | noc@acme.example | 192.0.2.0/24\r"
   expected = previewed("Acme", "1 prefix", acme_changes).replace("Acme", "Acme\u{a0}Corp")
-  with_example(() => {
-    write_inputs(register, old_routes, new_routes)
+  with_files(Files(register, old_routes, new_routes), () => {
     expect run_command("preview {inputs}") == CommandResult { stdout: expected }
   })
 }
@@ -909,9 +917,7 @@ const told_routes = """
 
 test "dumps with no customer's route don't wipe the baseline, whatever --only says" with scenarios {
   send = send_command()
-  with_example(() => {
-    write_inputs("{acme_line}\n{birch_line}", "", nobodys_route)
-    write_file("baseline", written(told_routes))
+  with_files(Files("{acme_line}\n{birch_line}", written(told_routes), nobodys_route), () => {
     warnings = no_routes_warning("first") + no_routes_warning("second")
     options = "--next-baseline {each("baseline", "next")} {each("", "--only Acme")}"
     expect refusal_of("{send} {options}")
@@ -926,9 +932,8 @@ test "dumps with no customer's route don't wipe the baseline, whatever --only sa
 
 test "one customer's route in one later dump is enough for a next baseline" with scenarios {
   send = "{send_command()} --next-baseline baseline"
-  with_example(() => {
+  with_files(Files("{acme_line}\n{birch_line}", old_routes, nobodys_route), () => {
     (right, wrong) = each(("first", "second"), ("second", "first"))
-    write_inputs("{acme_line}\n{birch_line}", old_routes, nobodys_route)
     write_file(right, "198.51.100.0/24 | 64500 64497 |\n")
     expect run_command("{send} {each("", "--only Acme")}")
       == CommandResult { stderr: no_routes_warning(wrong) + no_changes.stderr }
@@ -938,9 +943,7 @@ test "one customer's route in one later dump is enough for a next baseline" with
 
 test "a register that was cut before a customer's line gets a warning" with scenarios {
   send = "{send_command()} --next-baseline baseline"
-  with_example(() => {
-    write_inputs(acme_line, "", new_routes)
-    write_file("baseline", written(told_routes))
+  with_files(Files(acme_line, written(told_routes), new_routes), () => {
     stderr = ignored_warning(2, "198.51.100.0/24")
     expect run_command("preview {inputs}")
       == CommandResult { stdout: previewed("Acme", "1 prefix", acme_changes), stderr }
@@ -951,7 +954,7 @@ test "a register that was cut before a customer's line gets a warning" with scen
 
 test "a renaming gets a warning, if the baseline has lines in the old name" with scenarios {
   send = "{send_command()} --next-baseline baseline --only Acme"
-  with_shared_prefixes(() => {
+  with_files(shared_prefixes, () => {
     expect run_command(send).exit_code == 0
     write_file("register", sharers.replace("Acme", "Apex"))
     expect run_command("preview {inputs}").stderr == ignored_warning(1, "192.0.2.66/32")
@@ -988,17 +991,15 @@ test "the warning counts just the lines of a written baseline that hold for nobo
 
   warning = if ignored.is_empty() { "" } else { ignored_warning(ignored.size, ignored[0].prefix) }
   command = if each(true, false) { send_command() } else { "preview {inputs}" }
-  with_example(() => {
-    write_inputs(register, baseline, dees_route)
-    if is_written { write_file("baseline", written(baseline)) }
+  if is_written { baseline = written(baseline) }
+  with_files(Files(register, baseline, dees_route), () => {
     expect run_command(command) == CommandResult { stderr: warning + no_changes.stderr }
   })
 }
 
 test "a second register doesn't silently replace the first" with scenarios {
   send = "{send_command()} --next-baseline baseline"
-  with_example(() => {
-    write_inputs(acme_line, old_routes, new_routes)
+  with_files(Files(acme_line, old_routes, new_routes), () => {
     write_file("west", "{birch_line}\n")
     expect refusal_of("{each(send, "preview {inputs}")} --register west")
       .contains("--register was given twice")
@@ -1034,16 +1035,16 @@ const hidden_text =
 
 test "a line doesn't vanish after a comment that ends in a lone carriage return" with scenarios {
   send = "{send_command()} --next-baseline baseline"
-  with_example(() => {
-    blackhole = "# blackholes\r192.0.2.66/32 | 64500 64496 | 65535:666"
-    write_inputs(acme_line, old_routes, "{old_routes}\n{blackhole}")
+  blackhole = "# blackholes\r192.0.2.66/32 | 64500 64496 | 65535:666"
+  with_files(Files(acme_line, old_routes, "{old_routes}\n{blackhole}"), () => {
     expect refusal_of("preview {inputs}") == message("\"first\", line 3: {hidden_text}")
+  })
 
-    write_inputs("{acme_line}\n# west\r{birch_line}", old_routes, new_routes)
+  with_files(Files("{acme_line}\n# west\r{birch_line}", old_routes, new_routes), () => {
     expect refusal_of(send) == message("\"register\", line 2: {hidden_text}")
+  })
 
-    write_inputs(acme_line, "", new_routes)
-    write_file("baseline", written(told_routes).replace_first("\n", "\r"))
+  with_files(Files(acme_line, written(told_routes).replace_first("\n", "\r"), new_routes), () => {
     expect refusal_of(send) == message("\"baseline\", line 1: {hidden_text}")
   })
 }
@@ -1081,8 +1082,7 @@ test "however lines end, none is lost: a file is read as an editor shows it, or 
     shown.add("{text}\n")
   }
 
-  with_example(() => {
-    write_inputs("{acme_line}\n{birch_line}", old_routes, new_routes)
+  with_files(Files("{acme_line}\n{birch_line}", old_routes, new_routes), () => {
     write_file(file, shown)
     expected = run_command("preview {inputs}")
     write_file(file, "{drawn}\n")
@@ -1096,8 +1096,7 @@ test "however lines end, none is lost: a file is read as an editor shows it, or 
 
 test "a sender that no mail could be sent from is refused, even if none is due" with scenarios {
   send = "{send_command(from: "routing@my_provider.example")} --next-baseline next"
-  with_example(() => {
-    write_inputs(acme_line, old_routes, each(old_routes, new_routes))
+  with_files(Files(acme_line, old_routes, each(old_routes, new_routes)), () => {
     expect refusal_of(send) == message("--from has a domain that isn't a valid host name")
   })
 }
@@ -1121,10 +1120,9 @@ test "a sender is refused at once, or else a working relay gets its mail" (
   (name, host) = (local.map(piece => piece.text).join(""), domain.map(piece => piece.text).join(""))
   from = each("{name}@{host}", "a{name}@a.example", "a@a{host}a.example")
   send = "{send_command(from)} --next-baseline next"
-  with_example(() => {
-    write_inputs(acme_line, old_routes, new_routes)
+  with_files(Files(acme_line, old_routes, new_routes), () => {
     result = run_command(send)
-    write_inputs(acme_line, old_routes, old_routes)
+    for dump in ["first", "second"] { write_file(dump, "{old_routes}\n") }
     if result.exit_code == 2 {
       expect result.stderr.contains("--from") and refusal_of(send) == result.stderr
     } else {
