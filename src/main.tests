@@ -1,93 +1,17 @@
 // These tests run the real main on a simulated machine.
 import tasks
 import server/scenarios {
-  CommandResult, check_all_or_nothing, checkpoint, mail_relay_address, read_file, read_file_bytes,
-  run_command, set_certificate_problem, set_peer, write_file,
+  CommandResult, check_all_or_nothing, checkpoint, mail_relay_address, read_file, run_command,
+  set_certificate_problem, set_peer, write_file,
 }
-
-const inputs = "--register register --baseline baseline --first first --second second"
-
-// The exit codes of a run that the simulation ended, with SIGKILL or SIGTERM.
-const killed = [137, 143]
-
-const introduction = """
-  The routes that we carry for your prefixes have changed since our last
-  report. Each change below was seen in both of our latest route dumps.
-  """
-
-const covered = "192.0.2.66/32\n  Newly blackholed\n  Covering route: 192.0.2.0/24"
-
-const cut_short = "the file ends partway through this line. If it's all there, add a newline"
-const is_empty = "is empty, or has only comments"
-
-// The texts of the four files that `inputs` names.
-data Files { register: Text, baseline: Text, first: Text, second: Text }
-
-fn Files.new(register: Str, baseline: Str, later: Str) -> Files {
-  Files { register, baseline, first: later, second: later }
+import ./end_to_end/helpers {
+  Files, bodies_sent, cut_short, example, ignored_warning, inputs, introduction, is_empty, killed,
+  message, no_changes, no_routes_warning, previewed, refusal_of, send_command, with_example,
+  with_files, with_no_files, written,
 }
-
-// Starts the machine with these files, and gives each a last newline if it has none.
-fn with_files(files: Files, scene: fn()) {
-  scenarios.run(
-    main,
-    autostart: false,
-    files: [
-      ("register", ended(files.register).bytes),
-      ("baseline", ended(files.baseline).bytes),
-      ("first", ended(files.first).bytes),
-      ("second", ended(files.second).bytes),
-    ],
-    scene,
-  )
-}
-
-fn ended(text: Str) -> Text { "{text.trim_suffix("\n")}\n" }
-
-fn with_no_files(scene: fn()) { scenarios.run(main, autostart: false, scene) }
-
-const example_register: Str = embed "../example/register.txt"
-const example_baseline: Str = embed "../example/baseline.txt"
-const example_first: Str = embed "../example/first.txt"
-const example_second: Str = embed "../example/second.txt"
-
-const example = Files {
-  register: example_register,
-  baseline: example_baseline,
-  first: example_first,
-  second: example_second,
-}
-
-fn with_example(scene: fn()) { with_files(example, scene) }
-
-fn send_command(from: Str = "routing@provider.example", files: Str = inputs) -> Text {
-  "send {files} --from={from} --relay {mail_relay_address("smtp")}"
-}
-
-// A line of the program's standard error.
-fn message(text: Str) -> Text { "route-digest: {text}\n" }
-
-const no_changes = CommandResult { stderr: message("no changes to report") }
-
-fn no_routes_warning(file: Str) -> Text { message("warning: {file} has no customer's route") }
-
-fn ignored_warning(count: Int, prefix: Str) -> Text {
-  message(
-    "warning: baseline has {count.with_noun("ignored line")}, whose prefix is nobody's or isn't the"
-      + " named customer's. The first is for {prefix}"
-  )
-}
-
-// Runs a command that has to be refused, with no mail and no file changed. Returns what it says.
-fn refusal_of(command: Str) -> Text {
-  names = ["register", "baseline", "first", "second", "next"]
-  before = names.map(name => read_file_bytes(name))
-  since = checkpoint()
-  result = run_command(command)
-  expect since.outgoing_calls("MAIL").is_empty()
-  expect names.map(name => read_file_bytes(name)) == before
-  expect result.exit_code == 2 and result.stdout == ""
-  result.stderr
+import ./end_to_end/samples {
+  acme_changes, acme_line, birch_line, covered, customers, new_routes, old_routes, sharers,
+  told_routes,
 }
 
 test "the example's preview" with scenarios {
@@ -264,12 +188,6 @@ test "--only mails just the named customers, and only if they have changes" with
   })
 }
 
-const customers = [("Acme Corp", "noc@acme.example"), ("Birch Net", "peering@birch.example")]
-
-fn bodies_sent(since: scenarios.Checkpoint, address: Str) -> List<Text> {
-  since.outgoing_calls("MAIL {address}").map(mail => mail.body)
-}
-
 test "whatever fails, a customer gets their whole mail or none, as the output says" with scenarios {
   send = send_command()
   with_example(() => {
@@ -337,8 +255,6 @@ test "an empty baseline doesn't get an old blackhole mailed as new" with scenari
 
 const not_closed = `is cut short: its last line isn't "# end of baseline"`
 
-fn written(lines: Str) -> Text { "# route-digest baseline\n{lines}# end of baseline\n" }
-
 test "a written baseline is used only if it's whole, wherever it's cut" with scenarios {
   with_example(() => {
     from_plain = run_command("preview {inputs}")
@@ -391,8 +307,6 @@ test "the opening line is only a comment, unless it's a baseline's first" with s
   })
 }
 
-const sharers = "Acme | noc@acme.example | 192.0.2.0/24\nBirch | noc@birch.example | 192.0.2.0/25\n"
-
 const shared_prefixes = Files(
   sharers,
   baseline: "192.0.2.0/24 | 64500 64496 | 64500:300",
@@ -402,11 +316,6 @@ const shared_prefixes = Files(
     192.0.2.66/32 | 64500 64496 | 65535:666
     """,
 )
-
-fn previewed(name: Str, summary: Str, changes: Str) -> Text {
-  "To: {name} <noc@{name.lower_ascii()}.example>\nSubject: Route changes for {name}: {summary}\n\n"
-    + "Hello {name},\n\n{introduction}\n\n{changes}\n\n"
-}
 
 test "a named line holds for that customer alone, if the prefix is theirs" with scenarios {
   lines = """
@@ -659,8 +568,6 @@ test "two runs at once leave one's whole baseline" with scenarios {
   })
 }
 
-const acme_line = "Acme | noc@acme.example | 192.0.2.0/24"
-
 test "each new blackhole gets its own longest covering route" with scenarios {
   baseline = """
     192.0.2.0/24 | 64500 64496 | 64500:100
@@ -855,21 +762,7 @@ test "an unnamed line holds for a customer who's renamed, or newly given the pre
   })
 }
 
-const birch_line = "Birch | noc@birch.example | 198.51.100.0/24"
 const gone_line = "# Gone Ltd | noc@gone.example | 192.0.2.0/24"
-
-const old_routes =
-  "192.0.2.0/24 | 64500 64496 | 64500:100\n198.51.100.0/24 | 64500 64497 | 64500:100"
-
-const new_routes =
-  "192.0.2.0/24 | 64500 64496 64496 | 64500:200\n198.51.100.0/24 | 64500 64497 64497 | 64500:200"
-
-const acme_changes = """
-  192.0.2.0/24
-    Prepends changed from 0 to 1
-    Communities added: 64500:200
-    Communities removed: 64500:100
-  """
 
 fn invisible_end(file: Str, code: Str) -> Text {
   message("\"{file}\", line 2: the name starts or ends with the invisible character {code}")
@@ -907,13 +800,6 @@ test "a name may have spaces around it, and a no-break space inside" with scenar
 }
 
 const nobodys_route = "203.0.113.0/24 | 64500 64499 | 64500:100"
-
-const told_routes = """
-  192.0.2.0/24 | 64496 | 64500:100
-  198.51.100.0/24 | 64496 | 64500:100
-  198.51.100.66/32 | 64496 | 65535:666
-
-  """
 
 test "dumps with no customer's route don't wipe the baseline, whatever --only says" with scenarios {
   send = send_command()
