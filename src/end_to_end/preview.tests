@@ -1,6 +1,6 @@
-// These tests run the real main on a simulated machine.
+// What `preview` prints.
 import server/scenarios { CommandResult, run_command, write_file }
-import ./end_to_end/helpers { inputs, introduction, killed, with_example }
+import ./helpers { inputs, introduction, killed, with_example }
 
 test "the example's preview" with scenarios {
   expected = """
