@@ -54,6 +54,25 @@ test "nothing is sent if the last line of the last dump is bad" with scenarios {
   })
 }
 
+test "a dump may repeat a customer's route, but not contradict it" with scenarios {
+  first = "192.0.2.0/24 | 64500 64496 | 64500:200 64500:1:20"
+  files = Files {
+    register: acme_line,
+    baseline: "192.0.2.0/24 | 64500 64496 | 64500:100",
+    first,
+    second: """
+      {first}
+      192.0.2.0/24 | 64501 64496 | 64500:1:20 64500:200
+      192.0.2.0/24 | 64500 64496 | 64500:200
+      """,
+  }
+
+  reason = "an earlier line gives 192.0.2.0/24 other communities or prepends"
+  with_files(files, () => {
+    expect refusal_of("preview {inputs}") == message("\"second\", line 3: {reason}")
+  })
+}
+
 test "a dump with no customer's route gets a warning" with scenarios {
   with_example(() => {
     write_file("second", "10.0.0.0/8 | 64500 |\n")
@@ -67,6 +86,15 @@ test "nobody is mailed from a baseline that stops partway through a line" with s
     for name in ["first", "second"] { write_file(name, "192.0.2.0/24 | 64496 | 64500:1:20\n") }
     write_file("baseline", "192.0.2.0/24 | 64496 | 64500:1:2")
     expect refusal_of(send) == message("\"baseline\", line 1: {cut_short}")
+  })
+}
+
+test "nobody is mailed from a later dump that stops partway through a line" with scenarios {
+  send = send_command()
+  later = "192.0.2.0/24 | 64500 64496 | 64500:200 64500:1:20"
+  with_files(Files(acme_line, "192.0.2.0/24 | 64500 64496 | 64500:100", later), () => {
+    write_file("second", later.trim_suffix("0"))
+    expect refusal_of(send) == message("\"second\", line 1: {cut_short}")
   })
 }
 

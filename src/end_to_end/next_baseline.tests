@@ -156,6 +156,21 @@ test "one customer's route in one later dump is enough for a next baseline" with
   })
 }
 
+test "a run with one wrong dump keeps the routes as they were, and loses no change" with scenarios {
+  later = "192.0.2.0/24 | 64500 64496 64496 | 64500:100\n198.51.100.0/24 | 64500 64497 |"
+  send = send_command(files: "--register register --baseline baseline --first first --second wrong")
+  acme = previewed("Acme", "1 prefix", "192.0.2.0/24\n  Prepends changed from 0 to 1")
+  birch = previewed("Birch", "1 prefix", "198.51.100.0/24\n  Communities removed: 64500:100")
+  with_files(Files("{acme_line}\n{birch_line}", old_routes, later), () => {
+    write_file("wrong", "203.0.113.0/24 | 64500 64499 |\n")
+    expect run_command("{send} --next-baseline baseline")
+      == CommandResult { stderr: no_routes_warning("wrong") + no_changes.stderr }
+    expect read_file("baseline")
+      == written("192.0.2.0/24 | 64496 | 64500:100\n198.51.100.0/24 | 64496 | 64500:100\n")
+    expect run_command("preview {inputs}") == CommandResult { stdout: acme + birch }
+  })
+}
+
 test "a kill, a power cut or a failing disk leaves the old baseline or the new" with scenarios {
   // Cedar is due no mail, so there's only one new baseline. With mails, it depends on how they
   // went.

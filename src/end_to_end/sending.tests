@@ -3,9 +3,10 @@ import server/scenarios {
   CommandResult, checkpoint, run_command, set_certificate_problem, set_peer,
 }
 import ./helpers {
-  bodies_sent, introduction, is_empty, killed, message, refusal_of, send_command, with_example,
+  Files, bodies_sent, inputs, introduction, killed, message, previewed, refusal_of, send_command,
+  with_example, with_files,
 }
-import ./samples { covered, customers }
+import ./samples { covered, customers, sharers }
 
 test "each customer with changes gets one mail, about their own prefixes" with scenarios {
   send = send_command()
@@ -54,6 +55,27 @@ test "a relay that's down or can't be trusted is tried only once" with scenarios
     expect result.stdout.ends_with("\nnot sent: Birch Net <peering@birch.example>: not tried\n")
     expect since.outgoing_calls("MAIL").is_empty()
   })
+}
+
+test "a shared blackhole is due to both, and the second isn't tried if the relay is down"
+    with scenarios {
+  baseline = "192.0.2.0/24 | 64500 64496 | 64500:100"
+  summary = "1 prefix, 1 newly blackholed"
+  due = previewed("Acme", summary, covered)
+    + previewed("Birch", summary, "192.0.2.66/32\n  Newly blackholed")
+  send = send_command()
+  with_files(
+    Files(sharers, baseline, "{baseline}\n192.0.2.66/32 | 64500 64496 | 65535:666"),
+    () => {
+      expect run_command("preview {inputs}") == CommandResult { stdout: due }
+      set_peer("smtp", :down)
+      expect run_command("{send} --tls off") == CommandResult {
+        exit_code: 1,
+        stdout: "not sent: Acme <noc@acme.example>: connection refused\n"
+          + "not sent: Birch <noc@birch.example>: not tried\n",
+      }
+    },
+  )
 }
 
 test "a relay that takes a mail and never answers leaves it in doubt" with scenarios {
