@@ -10,14 +10,12 @@ import ./digest { Dump, Fate }
 import ./register { Register, has_visible_ends, parse_name }
 import ./route { BadLine, Route, format_line, parse_line }
 
-pub type Form = plain | written
-
 pub const opening_line = "# route-digest baseline"
 pub const closing_line = "# end of baseline"
 
-pub fn is_opening(line: [u8]) -> Bool { line == opening_line.bytes }
+pub fn is_opening(line: [u8]) -> Bool { line.trim() == opening_line.bytes }
 
-pub fn is_closing(line: [u8]) -> Bool { line == closing_line.bytes }
+pub fn is_closing(line: [u8]) -> Bool { line.trim() == closing_line.bytes }
 
 // `named` has the routes that hold for one customer alone, by prefix and then by customer.
 pub data Baseline { unnamed: Dump = Dump {}, named: Map<Net, Map<Text, Route>> = Map() }

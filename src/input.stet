@@ -2,107 +2,13 @@
 import addr
 import io
 import ./baseline {
-  Baseline, Form, closing_line, gives, has_name, is_closing, is_opening, parse_named_line,
+  Baseline, closing_line, gives, has_name, is_closing, is_opening, parse_named_line,
 }
 import ./digest { Dump }
+import ./failure { BadInput }
 import ./register { Register, parse_entry }
-import ./route { BadLine, parse_line }
-
-const byte_order_mark = "\u{feff}"
-
-// Why a run was refused. Nothing has been sent by then.
-pub data BadInput { message: LogLine }
-
-// Returns the next line, or none at the end of the input. A line needs its newline, since what's
-// left of one that was cut short can look whole, as 64500:1:2 does when it should be 64500:1:20.
-fn next_line(edit reader: io.Reader) -> List<u8>? {
-  start = reader.position()
-  line = try reader.read_until('\n')
-  if reader.position() - start == line.size {
-    fail BadLine {
-      reason: "the file ends partway through this line. If it's all there, add a newline",
-    }
-  }
-
-  if start == 0 and line.strip_prefix(byte_order_mark) is some(rest) { return copy rest }
-  line
-}
-
-// An editor may show what follows a carriage return as a line of its own. `comment` is trimmed.
-fn require_only_comment(comment: [u8]) {
-  if comment.has('\r') {
-    fail BadLine {
-      reason: "this comment has more text after a carriage return. End each line with LF or CR LF",
-    }
-  }
-}
-
-// An input file, as far as it has been read.
-type Source {
-  reader: io.Reader,
-  is_baseline: Bool,
-  line_number: Size = 0,
-  has_entry: Bool = false,
-  form: Form = :plain,
-}
-
-fn Source.open(path: Path, is_baseline: Bool) -> Source {
-  reader = io.reader(path) catch e { fail BadInput { message: "{e}" } }
-  Source { reader, is_baseline }
-}
-
-fn Source.refusal(self, bad: BadLine) -> BadInput {
-  BadInput { message: "{@reader.name}, line {@line_number}: {bad.reason}" }
-}
-
-// Returns the next line, untrimmed, that isn't blank or a comment, which starts with #. A file with
-// no such line is refused, since that's what a failed export leaves. A written baseline shows by
-// its last line that it's whole.
-fn Source.next_entry(edit self) -> Text? {
-  claim @is_baseline == old @is_baseline
-  claim (@form is :written) == ((old @form) is :written or is_opening returned true)
-
-  // Only a baseline's first line can make it a written one.
-  claim (@is_baseline and old @line_number == 0) or is_opening never called
-  claim @line_number > old @line_number
-
-  claim if succeeds and result is none {
-    if @form is :written { last is_closing returned true } else { old @has_entry }
-  }
-
-  var is_closed = false
-  {
-    loop {
-      @line_number += 1
-      bytes = next_line(edit @reader) else break
-      line = bytes.trim()
-      if @is_baseline and @line_number == 1 and is_opening(line) { @form = :written }
-      is_closed = is_closing(line)
-      if line.starts_with("#") {
-        require_only_comment(line)
-      } else if not line.is_empty() {
-        @has_entry = true
-        return bytes.into_text() else fail BadLine { reason: "the line isn't UTF-8" }
-      }
-    }
-  } catch e {
-    fail match e {
-      BadLine(bad) => @refusal(bad)
-      io.Error(failure) => BadInput { message: "{failure}" }
-    }
-  }
-
-  match @form {
-    :plain => if not @has_entry {
-      fail BadInput { message: "{@reader.name} is empty, or has only comments" }
-    }
-    :written => if not is_closed {
-      fail BadInput { message: "{@reader.name} is cut short: its last line isn't {closing_line}" }
-    }
-  }
-
-  none
-}
+import ./route { parse_line }
+import ./source { Source, entry_in }
 
 pub fn read_register(path: Path) -> Register {
   // A bad line is never passed over.
@@ -128,10 +34,8 @@ pub fn read_register(path: Path) -> Register {
     }
   }
 
-  var source = Source.open(path, is_baseline: false), register = Register.new()
+  var source = Source.open(path), register = Register.new()
   while source.next_entry() is some(text) {
-    // Only a baseline can be a written one, so this file has to have an entry.
-    invariant source.form is :plain and not source.is_baseline
     invariant not source.has_entry or Register.add_line called
 
     // The claims above hold of the lines so far.
@@ -176,16 +80,22 @@ pub fn read_dump(path: Path, register: Register) -> Dump {
     every prefix, _ in result.routes { register.has_owner(prefix) }
   }
 
-  var source = Source.open(path, is_baseline: false), dump = Dump {}
+  dump = read_routes(Source.open(path), register)
+  if dump.routes.is_empty() { warn_of_no_routes(path) }
+  dump
+}
+
+// Reads the rest of a later dump, or of a baseline that's a plain dump.
+fn read_routes(take source: Source, register: Register) -> Dump {
+  proved require not source.has_entry
+
+  var dump = Dump {}
   while source.next_entry() is some(text) {
-    // Only a baseline can be a written one, so this file has to have an entry.
-    invariant source.form is :plain and not source.is_baseline
     invariant not source.has_entry or Dump.add_line called
 
     _ = dump.add_line(text, register) catch bad { fail source.refusal(bad) }
   }
 
-  if dump.routes.is_empty() { warn_of_no_routes(path) }
   dump
 }
 
@@ -211,6 +121,9 @@ pub fn read_baseline(path: Path, register: Register) -> Baseline {
   claim if succeeds {
     is_opening never returned true or last is_closing returned true
   }
+
+  // Only its first line can make a baseline a written one.
+  claim before is_opening(_) { Source.next_line.calls.size == 1 }
 
   // Only a written baseline may name a customer.
   claim before Baseline.add_named_line(_, _, _) { is_opening returned true }
@@ -249,35 +162,49 @@ pub fn read_baseline(path: Path, register: Register) -> Baseline {
       == (is_opening returned true and not all_lines_were_kept(register))
   }
 
-  var source = Source.open(path, is_baseline: true)
-  var baseline = Baseline {}, ignored = List<addr.Net>()
-  while source.next_entry() is some(text) {
-    invariant (source.form is :written) == (is_opening returned true)
-    invariant not source.has_entry or source.form is :written or Dump.add_line called
+  var source = Source.open(path)
+  first_line = source.next_line() else fail source.refusal_as_empty()
+  baseline = if is_opening(first_line) {
+    read_written_baseline(source, path, register)
+  } else {
+    source.unread(first_line)
+    Baseline { unnamed: read_routes(source, register) }
+  }
 
-    // The form is settled before any line is added, so none that's ignored is left uncounted.
-    invariant source.line_number > 0
-      or (Dump.add_line never called and Baseline.add_named_line never called)
-    invariant ignored.is_empty() == (source.form is :plain or all_lines_were_kept(register))
-    invariant every Baseline.add_named_line(_, line, _) returned _ {
-      baseline.has_named_route_of(line, register)
+  if baseline.unnamed.routes.is_empty() and baseline.named.is_empty() { warn_of_no_routes(path) }
+  baseline
+}
+
+// Reads what follows the opening line. There may be no entry, since the closing line shows that the
+// file is whole.
+fn read_written_baseline(take source: Source, path: Path, register: Register) -> Baseline {
+  var baseline = Baseline {}, ignored = List<addr.Net>(), is_closed = false
+  while source.next_line() is some(line) {
+    invariant ignored.is_empty() == all_lines_were_kept(register)
+    invariant every Baseline.add_named_line(_, given, _) returned _ {
+      baseline.has_named_route_of(given, register)
     }
 
-    fate = {
-      if source.form is :written and has_name(text) {
+    is_closed = is_closing(line)
+    {
+      text = entry_in(line) else continue
+      fate = if has_name(text) {
         baseline.add_named_line(text, register)
       } else {
         baseline.unnamed.add_line(text, register)
       }
+
+      if fate is :ignored(prefix) { ignored.push(prefix) }
     } catch bad {
       fail source.refusal(bad)
     }
+  }
 
-    if source.form is :written and fate is :ignored(prefix) { ignored.push(prefix) }
+  if not is_closed {
+    fail BadInput { message: "{source.name()} is cut short: its last line isn't {closing_line}" }
   }
 
   if ignored.first() is some(first) { warn_of_ignored_lines(path, ignored.size, first) }
-  if baseline.unnamed.routes.is_empty() and baseline.named.is_empty() { warn_of_no_routes(path) }
   baseline
 }
 

@@ -7,7 +7,8 @@ import tls { Tls }
 import ./baseline { Baseline }
 import ./community { Community }
 import ./digest { Comparison, Dump }
-import ./input { BadInput }
+import ./failure { BadInput }
+import ./input
 import ./letter { Letter }
 import ./next_baseline { after_mails }
 import ./register { Register }
@@ -338,6 +339,9 @@ claim before save_baseline(_, register, _) {
     and identical(register, prepared.register)
     and prepared.has_later_route()
 }
+
+// In any file but the baseline, a written baseline's opening line is just a comment.
+claim never uses baseline.is_opening except [input.read_baseline]
 
 claim never uses network except [Relay.send, load_trust]
 
