@@ -1,51 +1,16 @@
 // The route-digest command. It reads all of its input before it prints or sends anything.
 import cli
 import io
-import settings
-import smtp
-import tls { Tls }
 import ./baseline { Baseline }
-import ./community { Community }
 import ./digest { Comparison, Dump }
 import ./failure { BadInput }
 import ./input
 import ./letter { Letter }
 import ./next_baseline { after_mails }
+import ./options { Options, Sending }
 import ./register { Register }
-import ./relay { Login, Outcome, Relay, Security, Sender }
-
-// Tells each customer how the routes for their prefixes have changed. A change counts only if both
-// later dumps differ from the baseline in the same way.
-data Options {
-  register: cli.File,  // the customers, as lines of NAME | ADDRESS | BLOCKS
-  baseline: cli.File,  // the dump from the last report, as lines of PREFIX | PATH | COMMUNITIES
-  first: cli.File,  // the first later dump
-  second: cli.File,  // the second later dump
-  blackhole: List<Community>,  // a community that marks a blackhole, besides 65535:666
-  only: List<Text>,  // leave out the other customers, as when sending again after a failure
-  next_baseline: cli.File?,  // after sending, write what each customer has been told to this file
-  command: Command,
-}
-
-type Command =
-  | preview        // print the mails, and send nothing
-  | send(Sending)  // send the mails
-
-data Sending {
-  from: Text,                 // the sender's address
-  relay: settings.Peer,       // the SMTP relay
-  tls: Security = :starttls,  // how to secure the connection
-  ca: cli.File?,              // a PEM file of certificates to trust, in place of the system's
-  user: Text?,                // log in as this user, with the password in SMTP_PASSWORD
-} where tls is not :off or (user is none and ca is none), "--user and --ca need TLS"
-
-Sending is cli.Cli {
-  from as "--from ADDRESS", relay as "--relay HOST:PORT", tls as "--tls", user as "--user NAME"
-}
-
-Options is cli.Cli {
-  blackhole as "--blackhole COMMUNITY", only as "--only NAME", command as "COMMAND"
-}
+import ./relay { Outcome, Relay }
+import ./relay_setup { configure_relay }
 
 const exit_not_all_sent: u8 = 1
 const exit_bad_input: u8 = 2
@@ -142,34 +107,6 @@ fn preview(letters: [Letter]) -> u8 {
   }
 
   0
-}
-
-fn configure_relay(sending: Sending) -> Relay {
-  address = smtp.Address.parse(sending.from)
-    else fail BadInput { message: "--from isn't a mail address" }
-  sender = Sender.of(address)
-    else fail BadInput { message: "--from has a domain that isn't a valid host name" }
-  Relay {
-    peer: sending.relay,
-    security: sending.tls,
-    trust: sending.ca.map(file => load_trust(file.path())),
-    login: sending.user.map(user => read_login(user)),
-    sender,
-  }
-}
-
-fn load_trust(path: Path) -> tls.TrustStore {
-  match Tls.load_trust(path) {
-    :ok(trust) => trust
-    :refused(reason) => fail BadInput { message: "--ca can't be loaded: {reason}" }
-    else => fail BadInput { message: "--ca couldn't be read in time" }
-  }
-}
-
-fn read_login(user: Str) -> Login {
-  password = settings.secret("SMTP_PASSWORD")
-    else fail BadInput { message: "--user needs a password in SMTP_PASSWORD" }
-  Login { user, password }
 }
 
 spec fn verdict(outcome: Outcome) -> Str {
@@ -343,10 +280,15 @@ claim before save_baseline(_, register, _) {
 // In any file but the baseline, a written baseline's opening line is just a comment.
 claim never uses baseline.is_opening except [input.read_baseline]
 
-claim never uses network except [Relay.send, load_trust]
+claim never uses network except [Relay.send, relay_setup.load_trust]
 
 // No file is changed, except by saving the next baseline or trying whether it can be saved.
-claim never uses files except [files.read, load_trust, save_baseline, input.require_savable]
+claim never uses files except [
+  files.read,
+  relay_setup.load_trust,
+  save_baseline,
+  input.require_savable,
+]
 
 fn main() -> u8 {
   claim every run(_) returned exit_code { result == exit_code }
