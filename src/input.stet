@@ -234,14 +234,3 @@ pub fn require_different(a: Path, b: Path) {
     fail BadInput { message: "the same file is given for two of the dumps" }
   }
 }
-
-type TrialOver {}
-
-// Begins a save and abandons it, which shows whether one can be made, and leaves the file as it is.
-pub fn require_savable(path: Path) {
-  io.save_with(path, _ => { fail TrialOver {} }) catch e {
-    if e is io.Error(failure) {
-      fail BadInput { message: "--next-baseline can't be written: {failure}" }
-    }
-  }
-}

@@ -1,7 +1,7 @@
 // The route-digest command. It reads all of its input before it prints or sends anything.
 import cli
 import io
-import ./baseline { Baseline }
+import ./baseline
 import ./digest { Comparison, Dump }
 import ./failure { BadInput, exit_bad_input, exit_output_lost }
 import ./input
@@ -11,6 +11,7 @@ import ./options { Options, Sending }
 import ./register { Register }
 import ./relay { Relay }
 import ./relay_setup { configure_relay }
+import ./saving { save_baseline }
 import ./sending { send_all }
 
 // Whether this dump is what reading that file gave.
@@ -64,8 +65,10 @@ fn prepare_letters(options: Options) -> Prepared {
     }
   }
 
-  claim if succeeds and options.command is :send(_) and options.next_baseline is not none {
+  // Only customers' routes are kept, so it's enough to ask whether the later dumps are empty.
+  claim if succeeds {
     result.has_later_route()
+      or (result.comparison.first.routes.is_empty() and result.comparison.second.routes.is_empty())
   }
 
   input.require_different(options.baseline.path(), options.first.path())
@@ -78,21 +81,16 @@ fn prepare_letters(options: Options) -> Prepared {
   }
 
   comparison = read_comparison(options, register)
-
-  // The next baseline would be empty, and the likeliest cause is the wrong files.
-  will_save = options.command is :send(_) and options.next_baseline is not none
-  if will_save and comparison.first.routes.is_empty() and comparison.second.routes.is_empty() {
-    fail BadInput {
-      message: "--next-baseline needs a customer's route, and neither later dump has one",
-    }
-  }
-
   letters = letter.compose_all(register, comparison, options.only)
-  if letters.is_empty() { Log.line("route-digest: no changes to report") }
   Prepared { register, comparison, letters }
 }
 
+fn say_if_no_changes(letters: [Letter]) {
+  if letters.is_empty() { Log.line("route-digest: no changes to report") }
+}
+
 fn preview(letters: [Letter]) -> u8 {
+  say_if_no_changes(letters)
   io.with_stdout(
     print => for mail in letters {
       print(
@@ -106,29 +104,18 @@ fn preview(letters: [Letter]) -> u8 {
   0
 }
 
-// The next baseline may replace the baseline, but no other input.
-fn check_next_baseline(path: Path, options: Options, sending: Sending) {
-  var others: List<cli.File> = [options.register, options.first, options.second]
-  if sending.ca is some(ca) { others.push(ca) }
-  if others.any(other => input.is_same_file(path, other.path())) {
-    fail BadInput { message: "--next-baseline {path} is one of this run's other input files" }
-  }
-
-  input.require_savable(path)
-}
-
-fn save_baseline(path: Path, register: Register, baseline: Baseline) {
-  io.save_with(path, add => baseline.write(register, add))
-}
-
 fn send(options: Options, sending: Sending) -> u8 {
-  proved require options.command is :send(_)
-
   // No mail goes out until the next baseline's file has passed its checks.
   claim before send_all(_, _) {
-    options.next_baseline is none or any check_next_baseline(path, given, _) returned _ {
+    options.next_baseline is none or any saving.check_file(path, given, _) returned _ {
       options.next_baseline?.path() == path and identical(given, options)
     }
+  }
+
+  // Nor does any go out if the next baseline is asked for, and would be empty for want of routes.
+  claim before send_all(_, _) {
+    options.next_baseline is none
+      or (last prepare_letters returned prepared and prepared.has_later_route())
   }
 
   // Whatever became of the mails, the next baseline is saved if it was asked for. A refused run
@@ -146,8 +133,11 @@ fn send(options: Options, sending: Sending) -> u8 {
   }
 
   relay = configure_relay(sending)
-  if options.next_baseline is some(file) { check_next_baseline(file.path(), options, sending) }
+  if options.next_baseline is some(file) { saving.check_file(file.path(), options, sending) }
   prepared = prepare_letters(options)
+  if options.next_baseline is not none { saving.check_dumps(prepared.comparison) }
+
+  say_if_no_changes(prepared.letters)
   (exit_code, mailed) = send_all(relay, prepared.letters)
 
   file = options.next_baseline else return exit_code
@@ -206,7 +196,7 @@ claim never uses files except [
   files.read,
   relay_setup.load_trust,
   save_baseline,
-  input.require_savable,
+  saving.require_savable,
 ]
 
 fn main() -> u8 {
