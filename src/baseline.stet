@@ -6,8 +6,9 @@
 //     # end of baseline
 import addr { Net }
 import io
+import ./customer_name { has_visible_ends, parse_name }
 import ./digest { Dump, Fate }
-import ./register { Register, has_visible_ends, parse_name }
+import ./register { Register }
 import ./route { BadLine, Route, format_line, parse_line }
 
 pub const opening_line = "# route-digest baseline"

@@ -3,7 +3,8 @@ import addr { Net }
 import ./baseline { Baseline }
 import ./change { Change, has_blackhole, is_blackholed, persistent_changes, shows }
 import ./community { Community }
-import ./register { Register, is_network, only_block_of_its_length }
+import ./network { is_network, only_block_of_its_length }
+import ./register { Register }
 import ./route { BadLine, Route, parse_line }
 
 pub data Dump { routes: Map<Net, Route> = Map() }

@@ -5,7 +5,11 @@ part proofs/register
 
 import addr { Net }
 import smtp
-import unicode
+import ./customer_name { has_visible_ends, parse_name }
+import ./network {
+  are_halves, is_half, is_network, nested, one_other_half, only_block_of_its_length, spans,
+  spans_all_inside, whole_and_other_half,
+}
 import ./route { BadLine, parse_prefix }
 
 // A customer is known by their name. `addresses` is in the register's order.
@@ -117,54 +121,6 @@ pub fn Register.is_owner(self, customer: Text, prefix: Net) -> Bool {
   false
 }
 
-// Returns the network that `half` is half of, and its other half. A /0 is half of nothing.
-fn whole_and_other_half(half: Net) -> (Net, Net)? {
-  proved require is_network(half)
-  claim if result is some((whole, other)) {
-    is_network(whole) and every address: addr.Addr {
-      if spans(whole, address) { spans(half, address) or spans(other, address) }
-    }
-  }
-
-  claim (result is none) == (half.prefix_length == 0)
-  claim if result is some((whole, other)) { are_halves(half, other, whole) }
-
-  whole = try Net.new(half.first, half.prefix_length - 1)
-  inside_other = flip_bit(half.first, half.prefix_length - 1)
-  other = Net.new(inside_other, half.prefix_length) else panic("the halves have the same length")
-  (whole, other)
-}
-
-// Bit 0 is the highest.
-fn flip_bit(address: addr.Addr, bit: Int) -> addr.Addr {
-  proved require 0 <= bit < if address is :v4(_) { 32 } else { 128 }
-  claim every other: addr.Addr {
-    if addr.shares_prefix(address, bit, other) {
-      addr.shares_prefix(address, bit + 1, other) or addr.shares_prefix(result, bit + 1, other)
-    }
-  }
-
-  claim addr.shares_prefix(address, bit, result)
-    and not addr.shares_prefix(address, bit + 1, result)
-
-  match address {
-    :v4(number) => :v4(number ^ (u32(1) << (31 - bit)))
-    :v6(high, low) if bit < 64 => :v6(high ^ (u64(1) << (63 - bit)), low)
-    :v6(high, low) => :v6(high, low ^ (u64(1) << (127 - bit)))
-  }
-}
-
-pub spec fn is_network(net: Net) -> Bool { addr.is_network_start(net.first, net.prefix_length) }
-
-spec fn is_half(half: Net, whole: Net) -> Bool {
-  is_network(half) and half.prefix_length == whole.prefix_length + 1 and spans(whole, half.first)
-}
-
-spec fn are_halves(a: Net, b: Net, whole: Net) -> Bool {
-  opaque
-  is_network(whole) and is_half(a, whole) and is_half(b, whole) and a != b
-}
-
 spec fn holds(holders: Map<Net, Set<Text>>, name: Text, block: Net) -> Bool {
   holders.get(block) is some(names) and names.has(name)
 }
@@ -175,10 +131,6 @@ spec fn is_joined(holders: Map<Net, Set<Text>>, name: Text, whole: Net) -> Bool 
       holds(holders, name, whole)
     }
   }
-}
-
-pub spec fn spans(block: Net, address: addr.Addr) -> Bool {
-  addr.shares_prefix(block.first, block.prefix_length, address)
 }
 
 pub spec fn Register.has_address(self, customer: Text, address: addr.Addr) -> Bool {
@@ -257,33 +209,6 @@ pub data Entry { customer: Text, address: smtp.Address, blocks: List<Net> }
 
 pub spec fn Entry.gives(self, name: Text, address: addr.Addr) -> Bool {
   name == @customer and any block in @blocks { spans(block, address) }
-}
-
-fn is_invisible(char: Char) -> Bool { char.is_space() or unicode.is_default_ignorable(char) }
-
-pub spec fn has_visible_ends(name: Str) -> Bool {
-  name.char_list().first() is some(first)
-    and name.char_list().last() is some(last)
-    and not is_invisible(first)
-    and not is_invisible(last)
-}
-
-pub fn parse_name(field: Str) -> Str {
-  claim if succeeds { result == field.trim() and has_visible_ends(result) }
-
-  name = field.trim()
-  chars = name.char_list()
-  if chars.is_empty() { fail BadLine { reason: "the customer has no name" } }
-  if [chars[0], chars[chars.size - 1]].first_where(is_invisible) is some(char) {
-    code = Int(char).hex(4).upper_ascii()
-    fail BadLine { reason: "the name starts or ends with the invisible character U+{code}" }
-  }
-
-  if chars.any(char => char.is_unsafe_to_print()) {
-    fail BadLine { reason: "the name {name} has a control character" }
-  }
-
-  name
 }
 
 pub fn parse_entry(line: Str) -> Entry {
