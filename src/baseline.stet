@@ -159,7 +159,7 @@ pub fn Baseline.write(self, register: Register, add: fn([u8]) fails io.Error) {
     if @unnamed.routes.get(prefix) is some(route) { add("{format_line(prefix, route)}\n") }
     routes = @named.get(prefix) else continue
     in_order = routes.keys().sorted_by(
-      customer => register.addresses.position(customer)
+      customer => register.mail_addresses.position(customer)
         else panic("only customers' routes are kept")
     )
     for customer in in_order {

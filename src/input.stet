@@ -19,10 +19,10 @@ pub fn read_register(path: Path) -> Register {
 
   // A customer has exactly the IP addresses that their own lines give them.
   claim if succeeds {
-    every name: Text, address: addr.Addr {
-      result.has_address(name, address)
+    every name: Text, ip: addr.Addr {
+      result.has_ip_address(name, ip)
         == any Register.add_line(_, line) returned _ {
-          parse_entry(line) returns entry and entry.gives(name, address)
+          parse_entry(line) returns entry and entry.gives(name, ip)
         }
     }
   }
@@ -30,7 +30,8 @@ pub fn read_register(path: Path) -> Register {
   // Each line's customer is registered, with that line's mail address.
   claim if succeeds {
     every Register.add_line(_, line) returned _ {
-      parse_entry(line) returns entry and result.addresses.get(entry.customer) == entry.address
+      parse_entry(line) returns entry
+        and result.mail_addresses.get(entry.customer) == entry.mail_address
     }
   }
 
@@ -39,15 +40,16 @@ pub fn read_register(path: Path) -> Register {
     invariant not source.has_entry or Register.add_line called
 
     // The claims above hold of the lines so far.
-    invariant every name: Text, address: addr.Addr {
-      register.has_address(name, address)
+    invariant every name: Text, ip: addr.Addr {
+      register.has_ip_address(name, ip)
         == any Register.add_line(_, line) returned _ {
-          parse_entry(line) returns entry and entry.gives(name, address)
+          parse_entry(line) returns entry and entry.gives(name, ip)
         }
     }
 
     invariant every Register.add_line(_, line) returned _ {
-      parse_entry(line) returns entry and register.addresses.get(entry.customer) == entry.address
+      parse_entry(line) returns entry
+        and register.mail_addresses.get(entry.customer) == entry.mail_address
     }
 
     register.add_line(text) catch bad { fail source.refusal(bad) }

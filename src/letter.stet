@@ -37,7 +37,10 @@ pub fn compose_all(register: Register, comparison: Comparison, only: [Text]) -> 
   claim has_one_each(result)
 
   // Nobody's letter has someone else's address or changes.
-  claim every letter in result { register.addresses.get(letter.customer) == letter.address }
+  claim every letter in result {
+    register.mail_addresses.get(letter.customer) == letter.address
+  }
+
   claim every letter in result {
     identical(
       letter,
@@ -47,13 +50,13 @@ pub fn compose_all(register: Register, comparison: Comparison, only: [Text]) -> 
 
   digests = comparison.digests(register)
   var letters = List<Letter>()
-  for customer, address in register.addresses {
+  for customer, address in register.mail_addresses {
     invariant every letter in letters { not _rest.has(letter.customer) }
     invariant has_one_each(letters)
     invariant every letter in letters {
       is_due(register, comparison, only, letter.customer)
         and digests.has(letter.customer)
-        and register.addresses.get(letter.customer) == letter.address
+        and register.mail_addresses.get(letter.customer) == letter.address
     }
 
     invariant every letter in letters {

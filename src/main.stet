@@ -76,7 +76,7 @@ fn prepare_letters(options: Options) -> Prepared {
   input.require_different(options.first.path(), options.second.path())
 
   register = input.read_register(options.register.path())
-  if options.only.first_where(name => not register.addresses.has(name)) is some(unknown) {
+  if options.only.first_where(name => not register.mail_addresses.has(name)) is some(unknown) {
     fail BadInput { message: "--only names {unknown}, who isn't in the register" }
   }
 

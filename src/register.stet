@@ -12,9 +12,9 @@ import ./network {
 }
 import ./route { BadLine, parse_prefix }
 
-// A customer is known by their name. `addresses` is in the register's order.
+// A customer is known by their name. `mail_addresses` is in the register's order.
 pub type Register {
-  pub readonly addresses: Map<Text, smtp.Address> = Map(),
+  pub readonly mail_addresses: Map<Text, smtp.Address> = Map(),
   holders: Map<Net, Set<Text>> = Map(),
 }
   claim every block, _ in @holders { is_network(block) }
@@ -24,15 +24,15 @@ pub type Register {
 
   // Whoever holds a block can be mailed.
   claim every _, names in @holders {
-    every name in names { @addresses.has(name) }
+    every name in names { @mail_addresses.has(name) }
   }
 
   // No name can pass for a comment, or for another name, by having something invisible at an end.
-  claim every name, _ in @addresses { has_visible_ends(name) }
+  claim every name, _ in @mail_addresses { has_visible_ends(name) }
 
 pub fn Register.new() -> Register {
-  claim result.addresses.is_empty()
-  claim every name: Text, address: addr.Addr { not result.has_address(name, address) }
+  claim result.mail_addresses.is_empty()
+  claim every name: Text, ip: addr.Addr { not result.has_ip_address(name, ip) }
 
   Register {}
 }
@@ -46,14 +46,14 @@ pub spec fn Register.has_owner(self, prefix: Net) -> Bool {
   any customer: Text { @covers(customer, prefix) }
 }
 
-// Whether the customer registered every address in the prefix.
+// Whether the customer registered every IP address in the prefix.
 pub spec fn Register.has_all_of(self, customer: Text, prefix: Net) -> Bool {
-  every address: addr.Addr {
-    if spans(prefix, address) { @has_address(customer, address) }
+  every ip: addr.Addr {
+    if spans(prefix, ip) { @has_ip_address(customer, ip) }
   }
 }
 
-// It makes no difference how a customer's addresses were cut into blocks.
+// It makes no difference how a customer's IP addresses were cut into blocks.
 pub proof fn covers_by_address(register: Register, customer: Text, prefix: Net) {
   require is_network(prefix)
 
@@ -133,40 +133,40 @@ spec fn is_joined(holders: Map<Net, Set<Text>>, name: Text, whole: Net) -> Bool 
   }
 }
 
-pub spec fn Register.has_address(self, customer: Text, address: addr.Addr) -> Bool {
-  has_address_in(@holders, customer, address)
+pub spec fn Register.has_ip_address(self, customer: Text, ip: addr.Addr) -> Bool {
+  has_ip_address_in(@holders, customer, ip)
 }
 
-spec fn has_address_in(holders: Map<Net, Set<Text>>, customer: Text, address: addr.Addr) -> Bool {
-  any block, names in holders { names.has(customer) and spans(block, address) }
+spec fn has_ip_address_in(holders: Map<Net, Set<Text>>, customer: Text, ip: addr.Addr) -> Bool {
+  any block, names in holders { names.has(customer) and spans(block, ip) }
 }
 
 // A customer who holds both halves of a network holds all of it, and may announce it as one prefix.
 fn Register.add_block(edit self, customer: Text, block: Net) {
-  proved require is_network(block), @addresses.has(customer)
+  proved require is_network(block), @mail_addresses.has(customer)
 
-  // The customer gains the block's addresses. Joining halves gives nobody any more, and takes none.
-  claim every name: Text, address: addr.Addr {
-    @has_address(name, address)
-      == ((old self).has_address(name, address) or (name == customer and spans(block, address)))
+  // The customer gains the block's IP addresses. Joining halves adds no others, and takes none.
+  claim every name: Text, ip: addr.Addr {
+    @has_ip_address(name, ip)
+      == ((old self).has_ip_address(name, ip) or (name == customer and spans(block, ip)))
   }
 
-  claim identical(@addresses, old @addresses)
+  claim identical(@mail_addresses, old @mail_addresses)
 
   var gained = block
   loop {
     invariant every held, _ in @holders { is_network(held) }
     invariant every _, names in @holders {
-      every name in names { @addresses.has(name) }
+      every name in names { @mail_addresses.has(name) }
     }
 
     invariant every name: Text, whole: Net {
       (name == customer and whole == gained) or is_joined(@holders, name, whole)
     }
 
-    invariant every name: Text, address: addr.Addr {
-      (has_address_in(@holders, name, address) or (name == customer and spans(gained, address)))
-        == ((old self).has_address(name, address) or (name == customer and spans(block, address)))
+    invariant every name: Text, ip: addr.Addr {
+      (has_ip_address_in(@holders, name, ip) or (name == customer and spans(gained, ip)))
+        == ((old self).has_ip_address(name, ip) or (name == customer and spans(block, ip)))
     }
 
     spec before = @holders
@@ -176,9 +176,9 @@ fn Register.add_block(edit self, customer: Text, block: Net) {
         == (holds(before, name, held) or (name == customer and held == gained))
     }
 
-    prove every name: Text, address: addr.Addr {
-      has_address_in(@holders, name, address)
-        == (has_address_in(before, name, address) or (name == customer and spans(gained, address)))
+    prove every name: Text, ip: addr.Addr {
+      has_ip_address_in(@holders, name, ip)
+        == (has_ip_address_in(before, name, ip) or (name == customer and spans(gained, ip)))
     }
 
     some((whole, other_half)) = whole_and_other_half(gained) else return
@@ -196,8 +196,8 @@ fn Register.add_block(edit self, customer: Text, block: Net) {
     }
 
     if not (@holders.get(other_half) is some(names) and names.has(customer)) { return }
-    prove every address: addr.Addr {
-      if spans(whole, address) { has_address_in(@holders, customer, address) }
+    prove every ip: addr.Addr {
+      if spans(whole, ip) { has_ip_address_in(@holders, customer, ip) }
     }
 
     gained = whole
@@ -205,19 +205,20 @@ fn Register.add_block(edit self, customer: Text, block: Net) {
 }
 
 // What one line of the register says.
-pub data Entry { customer: Text, address: smtp.Address, blocks: List<Net> }
+pub data Entry { customer: Text, mail_address: smtp.Address, blocks: List<Net> }
 
-pub spec fn Entry.gives(self, name: Text, address: addr.Addr) -> Bool {
-  name == @customer and any block in @blocks { spans(block, address) }
+pub spec fn Entry.gives(self, name: Text, ip: addr.Addr) -> Bool {
+  name == @customer and any block in @blocks { spans(block, ip) }
 }
 
 pub fn parse_entry(line: Str) -> Entry {
-  // The customer and the address are the first two fields, and each word of the third is a block.
+  // The customer and the mail address are the first two fields, and each word of the third is a
+  // block.
   claim if succeeds {
     fields = line.parts('|')
     fields.size == 3
       and result.customer == fields[0].trim()
-      and smtp.Address.parse(fields[1].trim()) == result.address
+      and smtp.Address.parse(fields[1].trim()) == result.mail_address
       and result.blocks.size == fields[2].word_list().size
       and every at, word in fields[2].word_list() { addr.parse_net(word) == result.blocks[at] }
   }
@@ -231,7 +232,7 @@ pub fn parse_entry(line: Str) -> Entry {
     else fail BadLine { reason: "expected NAME | ADDRESS | BLOCKS" }
 
   name = parse_name(name_field)
-  address = smtp.Address.parse(address_field.trim())
+  mail_address = smtp.Address.parse(address_field.trim())
     else fail BadLine { reason: "{address_field.trim()} isn't a mail address" }
   words = blocks_field.words().list()
   var blocks = List<Net>()
@@ -242,48 +243,51 @@ pub fn parse_entry(line: Str) -> Entry {
     blocks.push(parse_prefix(word))
   }
 
-  Entry { customer: name, address, blocks }
+  Entry { customer: name, mail_address, blocks }
 }
 
-// A customer may have several lines, which all have to give the same address.
+// A customer may have several lines, which all have to give the same mail address.
 pub fn Register.add_line(edit self, line: Str) {
-  // A line is refused only if it's malformed, or gives its customer a second address.
+  // A line is refused only if it's malformed, or gives its customer a second mail address.
   claim if parse_entry(line) returns entry {
     fails
-      == ((old @addresses).get(entry.customer) is some(earlier)
-        and earlier.as_str() != entry.address.as_str())
+      == ((old @mail_addresses).get(entry.customer) is some(earlier)
+        and earlier.as_str() != entry.mail_address.as_str())
   } else {
     fails
   }
 
   // The line's blocks and its mail address are kept, and go to its customer alone.
   claim if succeeds and parse_entry(line) returns entry {
-    (every name: Text, address: addr.Addr {
-      @has_address(name, address)
-        == ((old self).has_address(name, address) or entry.gives(name, address))
+    (every name: Text, ip: addr.Addr {
+      @has_ip_address(name, ip) == ((old self).has_ip_address(name, ip) or entry.gives(name, ip))
     })
       and every name: Text {
-        @addresses.get(name)
-          == if name == entry.customer { some(entry.address) } else { (old @addresses).get(name) }
+        @mail_addresses.get(name)
+          == if name == entry.customer {
+            some(entry.mail_address)
+          } else {
+            (old @mail_addresses).get(name)
+          }
       }
   }
 
   // No line, good or bad, redirects a customer's mail.
-  claim every name, address in old @addresses { @addresses.get(name) == address }
+  claim every name, earlier in old @mail_addresses { @mail_addresses.get(name) == earlier }
 
-  Entry { customer, address: mailbox, blocks } = parse_entry(line)
-  if @addresses.get(customer) is some(earlier) and earlier.as_str() != mailbox.as_str() {
+  Entry { customer, mail_address, blocks } = parse_entry(line)
+  if @mail_addresses.get(customer) is some(earlier) and earlier.as_str() != mail_address.as_str() {
     fail BadLine { reason: "{customer} already has the address {earlier.as_str()}" }
   }
 
-  @addresses[customer] = mailbox
-  spec addresses = @addresses
+  @mail_addresses[customer] = mail_address
+  spec mail_addresses = @mail_addresses
   for at, block in blocks {
-    invariant identical(@addresses, addresses)
-    invariant every name: Text, address: addr.Addr {
-      @has_address(name, address)
-        == ((old self).has_address(name, address)
-          or (name == customer and any done in 0..at { spans(blocks[done], address) }))
+    invariant identical(@mail_addresses, mail_addresses)
+    invariant every name: Text, ip: addr.Addr {
+      @has_ip_address(name, ip)
+        == ((old self).has_ip_address(name, ip)
+          or (name == customer and any done in 0..at { spans(blocks[done], ip) }))
     }
 
     @add_block(customer, block)

@@ -45,7 +45,7 @@ test "a customer's lines add up" {
     "A | a@a.example |",
     "A | a@a.example | 192.0.2.0/24",
   ])
-  expect register.addresses.size == 1
+  expect register.mail_addresses.size == 1
   expect register.owners_of(each("10.0.0.0/8", "192.0.2.0/24")) == ["A"]
 }
 

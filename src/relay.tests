@@ -195,7 +195,7 @@ fn check_name(name: Str) {
   entry = register.parse_entry("{name} | noc@acme.example |") catch _ { return }
   message = write_message(address_of("routing@provider.example"), Letter {
     customer: entry.customer,
-    address: entry.address,
+    address: entry.mail_address,
     subject: "For {entry.customer}",
     body: "Hello {entry.customer},\n",
   })
