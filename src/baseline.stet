@@ -98,7 +98,7 @@ pub fn Baseline.add_named_line(edit self, line: Str, register: Register) -> Fate
   }
 
   NamedLine { customer, prefix, route } = parse_named_line(line)
-  if not register.owners(prefix).has(customer) { return :ignored(prefix) }
+  if not register.is_owner(customer, prefix) { return :ignored(prefix) }
   if @named_route(customer, prefix) is some(earlier) {
     if earlier == route { return :kept }
     fail BadLine {

@@ -42,7 +42,7 @@ pub fn Dump.add_line(edit self, line: Str, register: Register) -> Fate {
   claim every prefix, route in old @routes { identical(@routes.get(prefix), some(route)) }
 
   (prefix, route) = parse_line(line)
-  if register.owners(prefix).is_empty() { return :ignored(prefix) }
+  if not register.is_owned(prefix) { return :ignored(prefix) }
   if @routes.get(prefix) is some(earlier) {
     if earlier == route { return :kept }
     fail BadLine { reason: "an earlier line gives {prefix} other communities or prepends" }

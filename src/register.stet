@@ -63,19 +63,18 @@ pub proof fn covers_by_address(register: Register, customer: Text, prefix: Net) 
   if register.covers(customer, prefix) { all_held_if_covered(register, customer, prefix) }
 }
 
-// Blocks may overlap, so a prefix can belong to several customers.
-pub fn Register.owners(self, prefix: Net) -> Set<Text> {
-  claim every customer in result { @covers(customer, prefix) }
+// Returns the holders of each block that contains the prefix.
+fn Register.holders_around(self, prefix: Net) -> List<read Set<Text>> {
   claim every customer: Text {
-    if @covers(customer, prefix) { result.has(customer) }
+    (any names in result { names.has(customer) }) == @covers(customer, prefix)
   }
 
-  claim result.is_empty() == not @has_owner(prefix)
-
-  var owners = Set<Text>()
+  var found = List<read Set<Text>>()
   for length in 0..prefix.prefix_length + 1 {
-    invariant every block, names in @holders {
-      if block.prefix_length < length and block.contains_net(prefix) { owners.has_all(names) }
+    invariant every customer: Text {
+      (any names in found { names.has(customer) }) == any block, names in @holders {
+        block.prefix_length < length and names.has(customer) and block.contains_net(prefix)
+      }
     }
 
     prove every block, _ in @holders {
@@ -87,38 +86,38 @@ pub fn Register.owners(self, prefix: Net) -> Set<Text> {
     }
 
     if Net.new(prefix.first, length) is some(block) and @holders.get(block) is some(names) {
-      owners.add_all(names)
+      found.push(names)
     }
   }
 
+  found
+}
+
+// Blocks may overlap, so a prefix can belong to several customers.
+pub fn Register.owners(self, prefix: Net) -> Set<Text> {
+  claim every customer in result { @covers(customer, prefix) }
+  claim every customer: Text {
+    if @covers(customer, prefix) { result.has(customer) }
+  }
+
+  claim result.is_empty() == not @has_owner(prefix)
+
+  var owners = Set<Text>()
+  for names in @holders_around(prefix) { owners.add_all(names) }
   owners
 }
 
-// Unlike `owners`, this takes no longer if many customers share the prefix.
+// Unlike `owners`, this and `is_owned` take no longer if many customers share the prefix.
 pub fn Register.is_owner(self, customer: Text, prefix: Net) -> Bool {
   claim result == @covers(customer, prefix)
 
-  for length in 0..prefix.prefix_length + 1 {
-    invariant every block, names in @holders {
-      if block.prefix_length < length and block.contains_net(prefix) { not names.has(customer) }
-    }
+  @holders_around(prefix).any(names => names.has(customer))
+}
 
-    prove every block, _ in @holders {
-      if block.prefix_length == length and block.contains_net(prefix) {
-        Net.new(prefix.first, length) == block
-      }
-    } by {
-      if block.contains_net(prefix) { only_block_of_its_length(block, prefix) }
-    }
+pub fn Register.is_owned(self, prefix: Net) -> Bool {
+  claim result == @has_owner(prefix)
 
-    if Net.new(prefix.first, length) is some(block)
-        and @holders.get(block) is some(names)
-        and names.has(customer) {
-      return true
-    }
-  }
-
-  false
+  @holders_around(prefix).any(names => not names.is_empty())
 }
 
 spec fn holds(holders: Map<Net, Set<Text>>, name: Text, block: Net) -> Bool {

@@ -120,6 +120,7 @@ fn check_owners(site: Site, blocks: [(Name, Part)]) {
     expect register.owners_of(site.prefix(number)) == expected.map(name => "{name.name}")
     expect Name.all.filter(name => register.is_owner(name.name, parse_prefix(site.prefix(number))))
       == expected
+    expect register.is_owned(parse_prefix(site.prefix(number))) == not expected.is_empty()
   }
 }
 
