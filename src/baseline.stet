@@ -7,7 +7,7 @@
 import addr { Net }
 import io
 import ./customer_name { has_visible_ends, parse_name }
-import ./digest { Dump, Fate }
+import ./dump { Dump, Fate }
 import ./register { Register }
 import ./route { BadLine, Route, format_line, parse_line }
 

@@ -4,7 +4,7 @@ import io
 import ./baseline {
   Baseline, closing_line, gives, has_name, is_closing, is_opening, parse_named_line,
 }
-import ./digest { Dump }
+import ./dump { Dump }
 import ./failure { BadInput }
 import ./register { Register, parse_entry }
 import ./route { parse_line }

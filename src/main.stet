@@ -2,7 +2,8 @@
 import cli
 import io
 import ./baseline
-import ./digest { Comparison, Dump }
+import ./digest { Comparison }
+import ./dump { Dump }
 import ./failure { BadInput, exit_bad_input, exit_output_lost }
 import ./input
 import ./letter { Letter }

@@ -1,6 +1,6 @@
 import io
 import system { FakeDisk }
-import ./digest { Dump }
+import ./dump { Dump }
 import ./input
 import ./letter { compose_all }
 
