@@ -105,7 +105,7 @@ spec fn lists(digests: Map<Text, Digest>, customer: Text, prefix: Net, change: C
     and changes.has(change)
 }
 
-spec fn named_route(digests: Map<Text, Digest>, customer: Text, prefix: Net) -> Net? {
+spec fn listed_covering_route(digests: Map<Text, Digest>, customer: Text, prefix: Net) -> Net? {
   if digests.get(customer) is some(digest) { digest.covering_routes.get(prefix) } else { none }
 }
 
@@ -116,7 +116,7 @@ spec fn Comparison.has_covering_routes(
   digests: Map<Text, Digest>,
 ) -> Bool {
   every customer: Text, prefix: Net, route: Net {
-    (named_route(digests, customer, prefix) == route)
+    (listed_covering_route(digests, customer, prefix) == route)
       == (lists(digests, customer, prefix, :blackholed)
         and @is_covering_route(register, customer, prefix, route))
   }
@@ -144,7 +144,7 @@ pub fn Comparison.digests(self, register: Register) -> Map<Text, Digest> {
 
   // Nobody is shown a route that isn't theirs, or told to count on one that's gone or blackholed.
   claim every customer: Text, prefix: Net {
-    if named_route(result, customer, prefix) is some(route) {
+    if listed_covering_route(result, customer, prefix) is some(route) {
       register.covers(customer, route)
         and route.contains_net(prefix)
         and route != prefix
@@ -170,7 +170,7 @@ pub fn Comparison.digests(self, register: Register) -> Map<Text, Digest> {
     // Finding a prefix's owners is slow, and most prefixes have no changes for anyone.
     unnamed = @baseline.unnamed.routes.get(prefix)
     if @baseline.named.has(prefix) or not @changes_from(unnamed, prefix).is_empty() {
-      @add_for_each(edit digests, register, prefix)
+      @add_owners_changes(edit digests, register, prefix)
     }
   }
 
@@ -182,7 +182,13 @@ pub fn Comparison.digests(self, register: Register) -> Map<Text, Digest> {
   digests
 }
 
-fn Comparison.add_for_each(self, edit digests: Map<Text, Digest>, register: Register, prefix: Net) {
+// Adds the prefix to the digest of each of its owners who has changes on it.
+fn Comparison.add_owners_changes(
+  self,
+  edit digests: Map<Text, Digest>,
+  register: Register,
+  prefix: Net,
+) {
   proved require has_no_blanks(digests), @has_covering_routes(register, digests)
   proved require every customer: Text, change: Change {
     not lists(digests, customer, prefix, change)
