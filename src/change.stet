@@ -57,9 +57,16 @@ pub proof fn equal_baselines_show_the_same(
   claim shows(a, later, change, own_blackholes) == shows(b, later, change, own_blackholes)
 }
 
+// Whether any community that marks a blackhole passes the test. This goes through the marks, which
+// are few, so that `is_blackholed` needn't go through a route's communities, which may be many.
+fn any_mark(own_blackholes: [Community], passes: fn(Community) -> Bool) -> Bool {
+  passes(well_known_blackhole) or own_blackholes.any(mark => passes(mark))
+}
+
 pub fn is_blackholed(route: Route, own_blackholes: [Community]) -> Bool {
-  route.communities.has(well_known_blackhole)
-    or own_blackholes.any(community => route.communities.has(community))
+  claim result == has_blackhole(route, own_blackholes)
+
+  any_mark(own_blackholes, mark => route.communities.has(mark))
 }
 
 fn differences(baseline: Route?, later: Route?, own_blackholes: [Community]) -> Set<Change> {
@@ -133,7 +140,7 @@ fn blackhole_marks(route: Route, own_blackholes: [Community]) -> Set<Community> 
       == (route.communities.has(community) and is_mark(community, own_blackholes))
   }
 
-  route.communities.filter(mark => mark == well_known_blackhole or own_blackholes.has(mark))
+  route.communities.filter(community => any_mark(own_blackholes, mark => mark == community))
 }
 
 // Returns the route for a customer's next baseline. `was_mailed` is whether their mail was sent.
