@@ -22,7 +22,11 @@ class Relay:
         self.mails = []
         self.connections = 0
         self.listener = socket.create_server(("127.0.0.1", 0))
+        self.address = f"127.0.0.1:{self.listener.getsockname()[1]}"
         threading.Thread(target=self.serve, daemon=True).start()
+
+    def recipients(self):
+        return [recipient for recipient, _ in self.mails]
 
     def serve(self):
         while True:
