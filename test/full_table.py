@@ -1,16 +1,15 @@
 #!/usr/bin/env python3
 """Compares the mails with a plain model of the spec: a preview of random dumps the size of the
 Internet's routing table, the next baseline for them, and then what's previewed and delivered for a
-part of it."""
+part of it. Each check gets its own copy of the files, so it may rewrite them."""
 import collections
 import gc
 import itertools
-import os
 import random
 import socket
-import subprocess
 
-from smtp_server import Relay, expect
+from helpers import expect, run_check, run_program, send
+from smtp_server import Relay
 
 CUSTOMERS = 2_000  # Customer n has the IPv4 and IPv6 networks with that number, or most of them.
 TENANTS = 200  # Each has random blocks, which may be inside other customers'.
@@ -18,7 +17,7 @@ NETWORKS = 2_100
 SUBNETS = 256  # A network is an IPv4 /16 of /24s, or an IPv6 /40 of /48s.
 HOPS = ["64496", "64496", "64497", "64497", "{64496}", "{64496,64497}"]
 BLACKHOLES = {"65535:666", "64500:0:666"}
-FILES = ["register", "baseline", "first", "second"]
+FILE_NAMES = ["register", "baseline", "first", "second"]
 OWN_BLACKHOLE = ["--blackhole", "64500:0:666"]
 COMMUNITIES = ["9:1", "64500:100", "65535:666", "64500:0:666", "64500:1:2", "4294967295:1:2"]
 INTRODUCTION = """The routes that we carry for your prefixes have changed since our last
@@ -143,9 +142,9 @@ def with_covering_route(lines, name, subnet, earlier):
     return lines.replace("  Newly blackholed\n", f"  Newly blackholed\n  Covering route: {min(around)[1]}\n")
 
 
-def write_files(networks):
-    """Writes the register, and dumps of these networks. Returns the mails that they should give, and
-    each prefix with its history and its owners."""
+def draw_table(networks):
+    """Returns the input files, with dumps of these networks, then the mails that they should give, and
+    then each prefix with its history and its owners."""
     dumps, entries, table = [[], [], []], {name: [] for name in mailboxes}, []
     carried = collections.defaultdict(list)  # each network's routes so far that can cover another
     for family, network, (first, size) in itertools.product([ipv4, ipv6], networks, announced):
@@ -165,10 +164,8 @@ def write_files(networks):
             carried[family, network].append((size, first, prefix, owners))
 
     random.shuffle(dumps[1])
-    for name, lines in zip(FILES, [register, *dumps]):
-        with open(name, "w") as file:
-            file.writelines(lines)
-    return {name: expected_mail(name, own) for name, own in entries.items() if own}, table
+    files = {name: "".join(lines) for name, lines in zip(FILE_NAMES, [register, *dumps])}
+    return files, {name: expected_mail(name, own) for name, own in entries.items() if own}, table
 
 
 def expected_mail(name, entries):
@@ -185,9 +182,14 @@ def expect_each(actual, expected):
         expect(got, wanted)
 
 
+def only_options(names):
+    return [word for name in names for word in ["--only", name]]
+
+
 def preview(options):
-    files = [word for name in FILES for word in [f"--{name}", name]]
-    return subprocess.run([os.environ["PROGRAM"], "preview", *files, *options], check=True, capture_output=True, text=True)
+    run = run_program("preview", *options)
+    expect(run.returncode, 0)
+    return run
 
 
 def check_preview(mails, options):
@@ -199,8 +201,9 @@ def check_preview(mails, options):
 
 def check_send(mails, options):
     relay = Relay()
-    expect(relay.send("--tls", "off", *options)[0], 0)
-    expect_each(relay.run.stdout.splitlines(), [f"sent: {to}" for _, to, _, _ in mails])
+    run = send(relay, "--tls", "off", *options)
+    expect(run.returncode, 0)
+    expect_each(run.stdout.splitlines(), [f"sent: {to}" for _, to, _, _ in mails])
     expect_each([(recipient, mail["To"], mail["Subject"], mail.get_content().replace("\r\n", "\n"))
                  for recipient, mail in relay.mails], mails)
 
@@ -221,8 +224,8 @@ def check_next_baseline(mails, table):
     """--only leaves out most customers, and the relay refuses some of the tenants."""
     only = list(mailboxes)[CUSTOMERS - 10:]
     relay = Relay({"RCPT TO:<noc@t1": "550 no"})
-    options = OWN_BLACKHOLE + [word for name in only for word in ["--only", name]]
-    expect(relay.send("--tls", "off", "--next-baseline", "baseline", *options)[0], 1)
+    options = OWN_BLACKHOLE + only_options(only)
+    expect(send(relay, "--tls", "off", "--next-baseline", "baseline", *options).returncode, 1)
     mailed = {name for name in only if name in mails and not mailboxes[name].startswith("noc@t1")}
     with open("baseline") as file:
         expect_each(file.read().splitlines(), list(expected_baseline(table, mailed)))
@@ -231,8 +234,8 @@ def check_next_baseline(mails, table):
 
 def check_cut_register(table):
     """Mails the last tenants, so that they get named lines, and then cuts half of the tenants."""
-    only = [word for name in list(mailboxes)[-10:] for word in ["--only", name]]
-    expect(Relay().send("--tls", "off", "--next-baseline", "baseline", *only)[0], 0)
+    only = only_options(list(mailboxes)[-10:])
+    expect(send(Relay(), "--tls", "off", "--next-baseline", "baseline", *only).returncode, 0)
     kept = set(list(mailboxes)[:-TENANTS // 2])
     with open("register", "w") as file:
         file.writelines(register[:-TENANTS // 2])
@@ -245,16 +248,24 @@ def check_cut_register(table):
                                f" nobody's or isn't the named customer's. The first is for {ignored[0]}\n")
 
 
-mails, table = write_files(range(NETWORKS))
-check_preview(mails.values(), OWN_BLACKHOLE)
-check_next_baseline(mails, table)
+def check_whole_table():
+    files, mails, table = draw_table(range(NETWORKS))
+    run_check(check_preview, files, mails.values(), OWN_BLACKHOLE)
+    run_check(check_next_baseline, files, mails, table)
 
-# The rest use a tenth of the table, which has all of the tenants. --only is given names out of order,
-# a repeated one, and many that have no changes.
-mails, table = write_files(range(NETWORKS - 210, NETWORKS))
-for only in [[], random.sample(list(mailboxes), 700) + [next(iter(mails))] * 2]:
-    options = OWN_BLACKHOLE + [word for name in only for word in ["--only", name]]
-    wanted = [mail for name, mail in mails.items() if not only or name in only]
-    check_preview(wanted, options)
-    check_send(wanted, options)
-check_cut_register(table)
+
+def check_last_tenth():
+    """That part of the table has all of the tenants."""
+    files, mails, table = draw_table(range(NETWORKS - 210, NETWORKS))
+
+    # --only is given names out of order, a repeated one, and many that have no changes.
+    for only in [[], random.sample(list(mailboxes), 700) + [next(iter(mails))] * 2]:
+        options = OWN_BLACKHOLE + only_options(only)
+        wanted = [mail for name, mail in mails.items() if not only or name in only]
+        run_check(check_preview, files, wanted, options)
+        run_check(check_send, files, wanted, options)
+    run_check(check_cut_register, files, table)
+
+
+check_whole_table()
+check_last_tenth()

@@ -2,10 +2,8 @@
 import base64
 import email
 import email.policy
-import os
 import socket
 import ssl
-import subprocess
 import threading
 
 
@@ -71,18 +69,3 @@ class Relay:
                 mail = email.message_from_bytes(message, policy=email.policy.default)
                 self.mails += [(recipient, mail) for recipient in recipients]
                 self.answer(connection, f"END {recipients[0]}", "250 queued")
-
-    def send(self, *options, stdout=subprocess.PIPE, stderr=subprocess.PIPE, **process):
-        """Returns the exit code, and each customer's outcome."""
-        self.run = subprocess.run(
-            [os.environ["PROGRAM"], "send", "--from", "routing@provider.example",
-             "--relay", f"127.0.0.1:{self.listener.getsockname()[1]}",
-             "--register", "register", "--baseline", "baseline",
-             "--first", "first", "--second", "second", *options],
-            stdout=stdout, stderr=stderr, encoding="utf-8", timeout=120, **process)
-        lines = (self.run.stdout or "").splitlines()
-        return self.run.returncode, [line.split(":")[0] for line in lines]
-
-
-def expect(actual, expected):
-    assert actual == expected, f"expected {expected!r}, but got {actual!r}"
