@@ -130,6 +130,8 @@ pub proof fn nothing_is_lost_or_repeated(
     // which is equal to it.
     own = next_route_for(comparison, customer, prefix, was_mailed)
     marks = comparison.own_blackholes
+
+    // So the first dump shows the same changes from both.
     equal_baselines_show_the_same(kept, own, comparison.first.routes.get(prefix), change, marks)
 
     // A change has to show in both dumps, so the second is argued alike.
