@@ -63,8 +63,9 @@ pub proof fn covers_by_address(register: Register, customer: Text, prefix: Net) 
   if register.covers(customer, prefix) { all_held_if_covered(register, customer, prefix) }
 }
 
-// Returns the holders of each block that contains the prefix.
-fn Register.holders_around(self, prefix: Net) -> List<read Set<Text>> {
+// Returns the holders of each block that contains the prefix. It runs for each line of a dump, and
+// is a few percent faster inline.
+inline fn Register.holders_around(self, prefix: Net) -> List<read Set<Text>> {
   claim every customer: Text {
     (any names in result { names.has(customer) }) == @covers(customer, prefix)
   }
